@@ -1,0 +1,13 @@
+// Tables for the other tests.
+import ./tablenotes { Cell, Column, Row, Table }
+
+pub fn at(row: Int, column: Int) -> Cell { Cell { row, column } }
+
+// A table with a title and headings, in which no text ends in a number.
+pub fn wordy_table(rows: Size, columns: Size) -> Table {
+  Table {
+    title: "Plans",
+    columns: List.filled(columns, Column { heading: "Feature" }),
+    rows: List.filled(rows, Row { heading: "Plan", cells: List.filled(columns, Text("yes")) }),
+  }
+}

@@ -1,0 +1,39 @@
+// The table that a caller supplies, and the places in it that can carry a marker.
+
+part of tablenotes
+
+// Every row needs one cell for each column. `corner` is the heading above the rows' headings.
+pub data Table { title: Text = "", corner: Text = "", columns: List<Column>, rows: List<Row> }
+
+pub data Column { heading: Text }
+
+pub data Row { heading: Text = "", cells: List<Text> }
+
+// Rows and columns count from 0, and headings aren't counted.
+pub data Cell { row: Int, column: Int }
+
+// A marker on the title applies to every cell, and one on a heading to that whole row or column.
+pub type Place = title | column(Int) | row(Int) | cell(Cell)
+
+pub fn Table.row_cells(self, row: Int) -> List<Cell> {
+  List.filled_by(@columns.size, column => Cell { row, column })
+}
+
+pub fn Table.column_cells(self, column: Int) -> List<Cell> {
+  List.filled_by(@rows.size, row => Cell { row, column })
+}
+
+pub fn Table.all_cells(self) -> List<Cell> {
+  var cells = List<Cell>()
+  for row in 0..@rows.size { cells.append(@row_cells(row)) }
+  cells
+}
+
+// Whether a reader would see nothing of this text.
+fn looks_blank(text: Str) -> Bool {
+  for char in text.chars {
+    if not char.is_space() and not unicode.is_default_ignorable(char) { return false }
+  }
+
+  true
+}
