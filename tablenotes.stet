@@ -4,4 +4,4 @@ pub module
 
 import unicode
 
-part tables, lifting
+part tables, lifting, exponents
