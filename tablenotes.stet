@@ -4,4 +4,4 @@ pub module
 
 import unicode
 
-part tables, lifting, exponents
+part tables, lifting, exponents, markers
