@@ -1,7 +1,9 @@
 // Tables for the other tests.
-import ./tablenotes { Cell, Column, Row, Table }
+import ./tablenotes { Cell, Column, Note, Row, Table }
 
 pub fn at(row: Int, column: Int) -> Cell { Cell { row, column } }
+
+pub fn note(text: Str, cells: [Cell]) -> Note { Note { text, cells } }
 
 // A table with a title and headings, in which no text ends in a number.
 pub fn wordy_table(rows: Size, columns: Size) -> Table {

@@ -4,4 +4,4 @@ pub module
 
 import unicode
 
-part tables, lifting, exponents, markers
+part tables, notes, refusals, lifting, exponents, markers

@@ -15,6 +15,31 @@ pub data Cell { row: Int, column: Int }
 // A marker on the title applies to every cell, and one on a heading to that whole row or column.
 pub type Place = title | column(Int) | row(Int) | cell(Cell)
 
+pub Place is Shown {
+  fn text(self) -> Text {
+    match self {
+      :title => "the title"
+      :column(column) => "the heading of column {column}"
+      :row(row) => "the heading of row {row}"
+      :cell(cell) => "row {cell.row}, column {cell.column}"
+    }
+  }
+}
+
+// Sorts places into reading order: the title, the columns' headings, and then each row in turn.
+fn Place.reading_position(self) -> (Int, Int) {
+  match self {
+    :title => (-1, -1)
+    :column(column) => (-1, column)
+    :row(row) => (row, -1)
+    :cell(cell) => (cell.row, cell.column)
+  }
+}
+
+fn Table.has_cell(self, cell: Cell) -> Bool {
+  0 <= cell.row < @rows.size and 0 <= cell.column < @columns.size
+}
+
 pub fn Table.row_cells(self, row: Int) -> List<Cell> {
   List.filled_by(@columns.size, column => Cell { row, column })
 }
