@@ -2,8 +2,10 @@
 
 part of tablenotes
 
-// A note is given by its position in the caller's list, counting from 0.
+// Rows and notes are given by their positions in the caller's lists, counting from 0.
 pub type Refusal =
+  | uneven_row(Int)
+  | break_outside_table(Int)
   | blank_note(Int)
   | cell_outside_table(Int, Cell)
   | no_styles
@@ -13,6 +15,8 @@ pub type Refusal =
 pub Refusal is Shown {
   fn text(self) -> Text {
     match self {
+      :uneven_row(row) => "row {row} doesn't have one cell for each column"
+      :break_outside_table(row) => "the page break at row {row} is outside the table"
       :blank_note(note) => "note {note} has no text"
       :cell_outside_table(note, cell) => "note {note} is on {Place.cell(cell)}, outside the table"
       :no_styles => "no marker style is available"
