@@ -1,0 +1,203 @@
+// Checks the rules in NOTES.md as a reader would, from the pages alone. It shares no logic with the
+// package.
+import sim
+import tablenotes { Cell, Column, Marked, Marker, Note, Page, Place, Row, Style, Table, annotate }
+
+const texts: List<Text> = ["", "word", "word", "12"]
+
+fn random_text() -> Text { texts[Sim.below(texts.size)] }
+
+fn random_table() -> Table {
+  width = Sim.below(5)
+  Table {
+    title: random_text(),
+    corner: random_text(),
+    columns: List.filled_by(width, _ => Column { heading: random_text() }),
+    rows: List.filled_by(Sim.below(6), _ => Row {
+      heading: random_text(),
+      cells: List.filled_by(width, _ => random_text()),
+    }),
+  }
+}
+
+// Whole rows and columns would be rare if each cell were drawn by itself.
+fn random_note(table: Table) -> Note {
+  var cells = table.all_cells().filter(_ => Sim.below(5) == 0)
+  for row in 0..table.rows.size {
+    if Sim.below(4) == 0 { cells.append(table.row_cells(row)) }
+  }
+
+  for column in 0..table.columns.size {
+    if Sim.below(4) == 0 { cells.append(table.column_cells(column)) }
+  }
+
+  Note { text: "note {Sim.below(6)}", cells }
+}
+
+data Spot { place: Place, marked: Marked, last_text: Text }
+
+// Lists a page in reading order. `last_text` is what a reader has just read on that line.
+fn spots(page: Page) -> List<Spot> {
+  var all: List<Spot> = [Spot { place: :title, marked: page.title, last_text: page.title.text }]
+  for column, marked in page.headings {
+    all.push(Spot { place: :column(column), marked, last_text: marked.text })
+  }
+
+  for offset, line in page.rows {
+    row = page.first_row + offset
+    var last_text = copy line.heading.text
+    all.push(Spot { place: :row(row), marked: line.heading, last_text })
+    for column, marked in line.cells {
+      if marked.text != "" { last_text = marked.text }
+      all.push(Spot { place: :cell(Cell { row, column }), marked, last_text })
+    }
+  }
+
+  all
+}
+
+fn cells_under(table: Table, place: Place) -> List<Cell> {
+  var cells = List<Cell>()
+  for row in 0..table.rows.size {
+    for column in 0..table.columns.size {
+      cell = Cell { row, column }
+      if place is :title or place == :row(row) or place == :column(column) or place == :cell(cell) {
+        cells.push(cell)
+      }
+    }
+  }
+
+  cells
+}
+
+fn attached(notes: [Note], text: Str) -> Set<Cell> {
+  Set.of(notes.filter(note => note.text == text).flat_map(note => note.cells))
+}
+
+fn explanation(page: Page, marker: Marker) -> Text {
+  [footnote] = page.footnotes.filter(footnote => footnote.marker == marker)
+    else panic("a marker needs exactly one footnote")
+  footnote.text
+}
+
+fn expect_exact_cover(table: Table, notes: [Note], page: Page) {
+  on_page = Set.of(List.filled_by(page.rows.size, offset => page.first_row + offset))
+  for note in notes {
+    covered = spots(page)
+      .filter(spot => spot.marked.markers.any(marker => explanation(page, marker) == note.text))
+      .flat_map(spot => cells_under(table, spot.place))
+
+    expect Set.of(covered).filter(cell => on_page.has(cell.row))
+      == attached(notes, note.text).filter(cell => on_page.has(cell.row))
+  }
+}
+
+// No marker is on a blank heading, or inside a wider place that could have carried it.
+fn expect_widest(table: Table, notes: [Note], page: Page) {
+  for spot in spots(page) {
+    for marker in spot.marked.markers {
+      cells = attached(notes, explanation(page, marker))
+      expect spot.place is :cell(_) or spot.marked.text != ""
+      for wider in spots(page) {
+        if is_inside(spot.place, wider.place) and wider.marked.text != "" {
+          expect not cells.has_all(Set.of(cells_under(table, wider.place)))
+        }
+      }
+    }
+  }
+}
+
+fn is_inside(place: Place, wider: Place) -> Bool {
+  match place {
+    :title => false
+    :row(_) | :column(_) => wider is :title
+    :cell(cell) => wider is :title or wider == :row(cell.row) or wider == :column(cell.column)
+  }
+}
+
+fn expect_markers_in_order(pages: [Page], styles: [Style]) {
+  var seen = Map<Marker, Text>(), follows_number = Set<Marker>()
+  for page in pages {
+    for spot in spots(page) {
+      expect Set.of(spot.marked.markers).size == spot.marked.markers.size
+      for marker in spot.marked.markers {
+        if not seen.has(marker) {
+          expect marker.ordinal == seen.count((other, _) => other.style == marker.style) + 1
+          seen[marker] = explanation(page, marker)
+        }
+
+        expect seen[marker] == explanation(page, marker)
+        if spot.last_text == "12" { follows_number.add(marker) }
+      }
+    }
+
+    shown = spots(page).flat_map(spot => spot.marked.markers)
+    expect page.footnotes.all(footnote => shown.has(footnote.marker))
+  }
+
+  expect Set.of(seen.values()).size == seen.size
+  for marker, _ in seen {
+    safe = styles.filter(style => style != :numbers or not follows_number.has(marker))
+    expect safe.first() == marker.style
+  }
+}
+
+fn expect_same_table(table: Table, page_breaks: [Int], pages: [Page]) {
+  var rows = List<Row>()
+  for page in pages {
+    expect page.title.text == table.title and page.corner == table.corner
+    expect page.headings.map(heading => heading.text) == table.columns.map(column => column.heading)
+    expect page.first_row == rows.size and (not page.rows.is_empty() or pages.size == 1)
+    for offset, row in page.rows {
+      expect (offset == 0) == (rows.is_empty() or page_breaks.has(rows.size))
+      rows.push(Row { heading: row.heading.text, cells: row.cells.map(cell => cell.text) })
+    }
+  }
+
+  expect rows == table.rows
+}
+
+fn expect_every_rule(table: Table, notes: [Note], page_breaks: [Int], styles: [Style]) {
+  pages = annotate(table, notes, page_breaks, styles)
+  expect_same_table(table, page_breaks, pages)
+  expect_markers_in_order(pages, styles)
+  for page in pages {
+    expect_exact_cover(table, notes, page)
+    expect_widest(table, notes, page)
+  }
+}
+
+test "the rules hold for random tables, notes, breaks and styles" (preferred: List<Style>) {
+  table = random_table()
+  notes = List.filled_by(Sim.below(7), _ => random_note(table))
+  page_breaks = List.filled_by(Sim.below(4), _ => Sim.below(table.rows.size + 1))
+  expect_every_rule(table, notes, page_breaks, preferred + [:letters])
+}
+
+test "numbers alone are refused only where a second style would have been used" (_run: u8) {
+  table = random_table()
+  notes = List.filled_by(Sim.below(3), _ => random_note(table))
+  pages = annotate(table, notes, [], [:numbers, :letters])
+  if pages[0].footnotes.all(footnote => footnote.marker.style == :numbers) {
+    expect annotate(table, notes, [], [:numbers]) == pages
+  } else {
+    expect annotate(table, notes, [], [:numbers]) fails :would_be_exponent(_, _)
+  }
+}
+
+test "the rules hold for every set of cells in a table of three by three" {
+  table = Table {
+    title: each("", "word"),
+    columns: [
+      Column { heading: "word" },
+      Column { heading: each("", "12") },
+      Column { heading: "word" },
+    ],
+    rows: List.filled(3, Row { heading: "word", cells: ["word", "12", ""] }),
+  }
+
+  for bits in 0..512 {
+    cells = table.all_cells().filter(cell => ((bits >> (cell.row * 3 + cell.column)) & 1) == 1)
+    expect_every_rule(table, [Note { text: "note", cells }], [1], [:numbers, :symbols])
+  }
+}
