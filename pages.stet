@@ -8,6 +8,7 @@ pub data Page {
   title: Marked,
   corner: Text,
   headings: List<Marked>,
+  alignments: List<Align>,
   first_row: Int,
   rows: List<MarkedRow>,
   footnotes: List<Footnote>,
@@ -19,6 +20,18 @@ pub data MarkedRow { heading: Marked, cells: List<Marked> }
 pub data Marked { text: Text, markers: List<Marker> }
 
 pub data Footnote { marker: Marker, text: Text }
+
+// Headings that are all blank carry no markers, so they're left out when a page is drawn.
+fn Page.has_row_headings(self) -> Bool {
+  not looks_blank(@corner) or @rows.any(row => not looks_blank(row.heading.text))
+}
+
+fn Page.has_column_headings(self) -> Bool {
+  not looks_blank(@corner) or @headings.any(heading => not looks_blank(heading.text))
+}
+
+// The commas keep the markers 1 and 2 from being read as 12.
+fn Marked.marker_list(self) -> Text { @markers.map(marker => marker.text()).join(",") }
 
 // Returns the row at which each page starts, and then the number of rows.
 fn page_bounds(row_count: Size, page_breaks: [Int]) -> List<Int> {
@@ -61,7 +74,8 @@ fn NoteIndex.page(self, table: Table, start: Int, end: Int) -> Page {
     List.filled_by(end - start, offset => @marked_row(start + offset, table.rows[start + offset]))
   footnotes =
     in_lookup_order(markers_in(title, headings, rows).keys()).map(marker => @footnote(marker))
-  Page { title, corner: table.corner, headings, first_row: start, rows, footnotes }
+  alignments = table.columns.map(column => column.align)
+  Page { title, corner: table.corner, headings, alignments, first_row: start, rows, footnotes }
 }
 
 fn NoteIndex.marked_row(self, row: Int, plain: Row) -> MarkedRow {

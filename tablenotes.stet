@@ -5,7 +5,7 @@ pub module
 
 import unicode
 
-part tables, notes, refusals, lifting, exponents, markers, pages
+part tables, notes, refusals, lifting, exponents, markers, pages, plain_text
 
 // Marks the table with its notes, and returns its pages, of which there's at least one.
 //

@@ -5,7 +5,9 @@ part of tablenotes
 // Every row needs one cell for each column. `corner` is the heading above the rows' headings.
 pub data Table { title: Text = "", corner: Text = "", columns: List<Column>, rows: List<Row> }
 
-pub data Column { heading: Text }
+pub data Column { heading: Text, align: Align = :left }
+
+pub type Align = left | right
 
 pub data Row { heading: Text = "", cells: List<Text> }
 

@@ -1,0 +1,61 @@
+import ./samples { at, note, wordy_table }
+
+test "figures line up, whatever markers they have" {
+  harvest = Table {
+    title: "Harvest",
+    corner: "Crop",
+    columns: [Column { heading: "2024", align: :right }, Column { heading: "Trend" }],
+    rows: [
+      Row { heading: "Wheat", cells: ["1,204", "up"] },
+      Row { heading: "大麦", cells: ["98", "down"] },
+      Row { heading: "Rye", cells: ["7", ""] },
+    ],
+  }
+
+  notes = [
+    note("In tonnes.", harvest.all_cells()),
+    note("Revised.", [at(1, 0), at(2, 0)]),
+    note("Estimate.", [at(1, 0), at(0, 1)]),
+  ]
+
+  expect annotate(harvest, notes)[0].to_text() == """
+    Harvest[1]
+    Crop    2024       Trend
+    -----  ----------  -----
+    Wheat  1,204       up[a]
+    大麦      98[a,b]  down
+    Rye        7[b]
+
+    [1]  In tonnes.
+    [a]  Estimate.
+    [b]  Revised.
+
+    """
+}
+
+test "a blank title, blank headings and an empty block of notes take no room" {
+  bare = Table {
+    columns: [Column { heading: "" }, Column { heading: "" }],
+    rows: [Row { cells: ["x", "y"] }],
+  }
+
+  page = annotate(bare, [])[0]
+  expect page.to_text() == "x  y\n" and page.notes_text() == ""
+  expect annotate(Table { columns: [], rows: [] }, [])[0].to_text() == ""
+}
+
+test "line breaks and control characters can't disturb the table" {
+  var plans = wordy_table(2, 2)
+  plans.rows[0].cells[0] = " two\r\nlines\u{1b}[8m\u{202e} "
+  page = annotate(plans, [note("one\n[2] two", [at(0, 0)])])[0]
+  expect page.rows[0].cells[0].to_text() == "two lines\u{fffd}[8m[a]"
+  expect page.notes_text() == "[a]  one [2] two\n"
+}
+
+test "any text leaves a line for each row, and keeps its marker" (text: Text, align: Align) {
+  var plans = wordy_table(2, 2)
+  plans.columns[1].align = align
+  plans.rows[0].cells[1] = text
+  lines = annotate(plans, [note("x{text}", [at(0, 1)])], [], [:letters])[0].to_text().lines()
+  expect lines.size == 7 and lines[3].ends_with("[a]") and lines[6].starts_with("[a]  x")
+}
