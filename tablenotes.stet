@@ -3,9 +3,10 @@
 
 pub module
 
+import markup
 import unicode
 
-part tables, notes, refusals, lifting, exponents, markers, pages, plain_text
+part tables, notes, refusals, lifting, exponents, markers, pages, plain_text, html_output
 
 // Marks the table with its notes, and returns its pages, of which there's at least one.
 //

@@ -1,0 +1,72 @@
+import html
+import ./samples { at, note }
+
+test "a page is a table with its headings, and then its notes" {
+  prices = Table {
+    title: "Prices",
+    corner: "Plan",
+    columns: [Column { heading: "Cost", align: :right }, Column { heading: "Help" }],
+    rows: [
+      Row { heading: "Free", cells: ["0", "no"] },
+      Row { heading: "Team", cells: ["12", "yes"] },
+    ],
+  }
+
+  notes = [
+    note("In euros.", prices.column_cells(0)),
+    note("Yearly.", [at(1, 0)]),
+    note("Each.", [at(1, 0)]),
+  ]
+
+  expect annotate(prices, notes)[0].to_html().text() == """
+    <div class="tablenotes">
+    <table>
+    <caption>Prices</caption>
+    <thead>
+    <tr><th scope="col" align="left">Plan</th><th scope="col" align="right">Cost<sup>1</sup></th><th scope="col" align="left">Help</th></tr>
+    </thead>
+    <tbody>
+    <tr><th scope="row" align="left">Free</th><td align="right">0</td><td align="left">no</td></tr>
+    <tr><th scope="row" align="left">Team</th><td align="right">12<sup>a,b</sup></td><td align="left">yes</td></tr>
+    </tbody>
+    </table>
+    <div class="tablenotes-notes">
+    <p><sup>1</sup> In euros.</p>
+    <p><sup>a</sup> Yearly.</p>
+    <p><sup>b</sup> Each.</p>
+    </div>
+    </div>
+
+    """
+}
+
+test "a blank title, blank headings and an empty block of notes are left out" {
+  bare = Table { columns: [Column { heading: "" }], rows: [Row { cells: ["x"] }] }
+  expect annotate(bare, [])[0].to_html().text() == """
+    <div class="tablenotes">
+    <table>
+    <tbody>
+    <tr><td align="left">x</td></tr>
+    </tbody>
+    </table>
+    </div>
+
+    """
+}
+
+fn tags_with_text_everywhere(text: Str) -> List<Text> {
+  table = Table {
+    title: text,
+    corner: text,
+    columns: [Column { heading: text }],
+    rows: [Row { heading: text, cells: [text] }],
+  }
+
+  page = annotate(table, [note(text, [at(0, 0)])])[0]
+  html.tokens(page.to_html().text())
+    .filter_map(token => if token is :start(tag) { tag.name } else { none })
+}
+
+test "no text can add a tag, or forge a marker" (text: Text) {
+  expect tags_with_text_everywhere("<sup>1</sup><script>{text}") == tags_with_text_everywhere("x")
+}
