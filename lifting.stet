@@ -2,25 +2,45 @@
 
 part of tablenotes
 
-// Returns the places to mark for a note on `cells`, which must all be in the table. A blank title
-// or heading is passed over, since a marker that stands alone there wouldn't say what it applies
-// to.
+// Returns the places to mark for a note on `cells`. A blank title or heading is passed over, since
+// a marker that stands alone there wouldn't say what it applies to.
 //
 // The time this takes depends on the number of cells, and not on the size of the table.
 fn lift(table: Table, cells: Set<Cell>) -> Set<Place> {
+  proved require every cell in cells { table.has_cell(cell) }
+
+  claim every cell: Cell {
+    if table.has_cell(cell) { covers(result, cell) == cells.has(cell) }
+  }
+
+  claim every place in result { table.has_place(place) }
+  claim is_lifted(table, result)
+
   if not cells.is_empty() and has_every_row(table, cells) and not looks_blank(table.title) {
     return Set.of([Place.title])
   }
 
-  // A row or a column is only tried from its first cell, so that it's scanned once.
-  column_starts = cells.filter(cell => cell.row == 0 and lifts_to_column(table, cells, cell.column))
-  row_starts = cells.filter(cell => cell.column == 0 and lifts_to_row(table, cells, cell.row))
+  places = places_within(cells, lifted_columns(table, cells), lifted_rows(table, cells))
+  prove every cell: Cell {
+    if table.has_cell(cell) { covers(places, cell) == cells.has(cell) }
+  }
+
+  places
+}
+
+// Puts each cell's marker on its column if that's one of `columns`, or else likewise on its row.
+fn places_within(cells: Set<Cell>, columns: Set<Int>, rows: Set<Int>) -> Set<Place> {
+  claim every cell in cells { covers(result, cell) }
+  claim every place in result { is_within(place, cells, columns, rows) }
 
   var places = Set<Place>()
   for cell in cells {
-    if column_starts.has(Cell { row: 0, column: cell.column }) {
+    invariant every place in places { is_within(place, cells, columns, rows) }
+    invariant every done in cells { _rest.has(done) or covers(places, done) }
+
+    if columns.has(cell.column) {
       places.add(:column(cell.column))
-    } else if row_starts.has(Cell { row: cell.row, column: 0 }) {
+    } else if rows.has(cell.row) {
       places.add(:row(cell.row))
     } else {
       places.add(:cell(cell))
@@ -30,22 +50,134 @@ fn lift(table: Table, cells: Set<Cell>) -> Set<Place> {
   places
 }
 
-fn lifts_to_column(table: Table, cells: Set<Cell>, column: Int) -> Bool {
-  has_column(table, cells, column) and not looks_blank(table.columns[column].heading)
+// A column is only tried from its first cell, so that it's scanned once.
+fn lifted_columns(table: Table, cells: Set<Cell>) -> Set<Int> {
+  claim every column: Int {
+    result.has(column) == (table.rows.size > 0 and can_carry(table, cells, :column(column)))
+  }
+
+  proved require every cell in cells { table.has_cell(cell) }
+
+  var columns = Set<Int>()
+  for cell in cells {
+    invariant every column in columns {
+      table.rows.size > 0 and can_carry(table, cells, :column(column))
+    }
+
+    invariant every done in cells {
+      _rest.has(done)
+        or done.row != 0
+        or columns.has(done.column)
+        or not can_carry(table, cells, :column(done.column))
+    }
+
+    if cell.row == 0
+        and has_column(table, cells, cell.column)
+        and not looks_blank(table.columns[cell.column].heading) {
+      columns.add(cell.column)
+    }
+  }
+
+  prove every column in 0..table.columns.size {
+    if table.rows.size > 0 and fills(table, cells, :column(column)) {
+      cells.has(Cell { row: 0, column })
+    }
+  }
+
+  columns
 }
 
-fn lifts_to_row(table: Table, cells: Set<Cell>, row: Int) -> Bool {
-  has_row(table, cells, row) and not looks_blank(table.rows[row].heading)
+fn lifted_rows(table: Table, cells: Set<Cell>) -> Set<Int> {
+  claim every row: Int {
+    result.has(row) == (table.columns.size > 0 and can_carry(table, cells, :row(row)))
+  }
+
+  proved require every cell in cells { table.has_cell(cell) }
+
+  var rows = Set<Int>()
+  for cell in cells {
+    invariant every row in rows {
+      table.columns.size > 0 and can_carry(table, cells, :row(row))
+    }
+
+    invariant every done in cells {
+      _rest.has(done)
+        or done.column != 0
+        or rows.has(done.row)
+        or not can_carry(table, cells, :row(done.row))
+    }
+
+    if cell.column == 0
+        and has_row(table, cells, cell.row)
+        and not looks_blank(table.rows[cell.row].heading) {
+      rows.add(cell.row)
+    }
+  }
+
+  prove every row in 0..table.rows.size {
+    if table.columns.size > 0 and fills(table, cells, :row(row)) {
+      cells.has(Cell { row, column: 0 })
+    }
+  }
+
+  rows
 }
 
 fn has_column(table: Table, cells: Set<Cell>, column: Int) -> Bool {
+  claim if 0 <= column < table.columns.size { result == fills(table, cells, :column(column)) }
+
   every row in 0..table.rows.size { cells.has(Cell { row, column }) }
 }
 
 fn has_row(table: Table, cells: Set<Cell>, row: Int) -> Bool {
+  claim if 0 <= row < table.rows.size { result == fills(table, cells, :row(row)) }
+
   every column in 0..table.columns.size { cells.has(Cell { row, column }) }
 }
 
 fn has_every_row(table: Table, cells: Set<Cell>) -> Bool {
+  claim result == fills(table, cells, :title)
+
   every row in 0..table.rows.size { has_row(table, cells, row) }
+}
+
+spec fn is_within(place: Place, cells: Set<Cell>, columns: Set<Int>, rows: Set<Int>) -> Bool {
+  match place {
+    :title => false
+    :column(column) => columns.has(column)
+    :row(row) => rows.has(row)
+    :cell(cell) => cells.has(cell) and not columns.has(cell.column) and not rows.has(cell.row)
+  }
+}
+
+spec fn covers(places: Set<Place>, cell: Cell) -> Bool {
+  places.has(:title)
+    or places.has(:column(cell.column))
+    or places.has(:row(cell.row))
+    or places.has(:cell(cell))
+}
+
+// Whether a note is marked nowhere inside a title, a row or a column that could carry it instead.
+spec fn is_lifted(table: Table, places: Set<Place>) -> Bool {
+  every wide: Place {
+    if table.is_labeled(wide) and covers_all_of(table, places, wide) {
+      every place in places { not place.is_inside(wide) }
+    }
+  }
+}
+
+spec fn covers_all_of(table: Table, places: Set<Place>, wide: Place) -> Bool {
+  every cell: Cell {
+    if table.has_cell(cell) and Place.cell(cell).is_inside(wide) { covers(places, cell) }
+  }
+}
+
+spec fn fills(table: Table, cells: Set<Cell>, wide: Place) -> Bool {
+  every cell: Cell {
+    if table.has_cell(cell) and Place.cell(cell).is_inside(wide) { cells.has(cell) }
+  }
+}
+
+spec fn can_carry(table: Table, cells: Set<Cell>, wide: Place) -> Bool {
+  table.is_labeled(wide) and fills(table, cells, wide)
 }

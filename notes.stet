@@ -20,6 +20,12 @@ fn mark_notes(table: Table, notes: [Note], styles: [Style]) -> List<MarkedNote> 
 }
 
 fn cells_by_text(table: Table, notes: [Note]) -> Map<Text, Set<Cell>> {
+  claim if succeeds {
+    every _, cells in result {
+      not cells.is_empty() and every cell in cells { table.has_cell(cell) }
+    }
+  }
+
   var merged = Map<Text, Set<Cell>>()
   for index, note in notes {
     if looks_blank(note.text) { fail Refusal.blank_note(index) }

@@ -42,6 +42,34 @@ fn Table.has_cell(self, cell: Cell) -> Bool {
   0 <= cell.row < @rows.size and 0 <= cell.column < @columns.size
 }
 
+spec fn Table.has_place(self, place: Place) -> Bool {
+  match place {
+    :title => true
+    :column(column) => 0 <= column < @columns.size
+    :row(row) => 0 <= row < @rows.size
+    :cell(cell) => @has_cell(cell)
+  }
+}
+
+// Whether the place is a title or a heading that isn't blank.
+spec fn Table.is_labeled(self, place: Place) -> Bool {
+  match place {
+    :title => not looks_blank(@title)
+    :column(column) => 0 <= column < @columns.size and not looks_blank(@columns[column].heading)
+    :row(row) => 0 <= row < @rows.size and not looks_blank(@rows[row].heading)
+    :cell(_) => false
+  }
+}
+
+spec fn Place.is_inside(self, wide: Place) -> Bool {
+  match wide {
+    :title => self is not :title
+    :column(column) => self is :cell(cell) and cell.column == column
+    :row(row) => self is :cell(cell) and cell.row == row
+    :cell(_) => false
+  }
+}
+
 pub fn Table.row_cells(self, row: Int) -> List<Cell> {
   List.filled_by(@columns.size, column => Cell { row, column })
 }
