@@ -7,28 +7,45 @@ const longest_unit = 2
 
 // Whether a marker at this place would come after a number.
 fn Table.follows_number(self, place: Place) -> Bool {
-  ends_in_number(match place {
-    :title => @title[..]
-    :column(column) => @columns[column].heading[..]
-    :row(row) => @rows[row].heading[..]
-    :cell(cell) => @rows[cell.row].text_before_marker(cell.column)
-  })
+  claim if ends_in_number(@text_at(place)) { result }
+
+  match place {
+    :title => ends_in_number(@title)
+    :column(column) => ends_in_number(@columns[column].heading)
+    :row(row) => ends_in_number(@rows[row].heading)
+    :cell(cell) => @rows[cell.row].follows_number(cell.column)
+  }
 }
 
 // A marker in a blank cell seems to belong to the nearest text on its left.
-fn Row.text_before_marker(self, column: Int) -> Str {
+fn Row.follows_number(self, column: Int) -> Bool {
+  claim if 0 <= column < @cells.size and ends_in_number(@cells[column]) { result }
+
   for at in reverse 0..column + 1 {
-    if not looks_blank(@cells[at]) { return @cells[at] }
+    invariant at > column or not ends_in_number(@cells[column])
+
+    if ends_in_number(@cells[at]) { return true }
+    if not looks_blank(@cells[at]) { return false }
   }
 
-  @heading
+  ends_in_number(@heading)
 }
 
 // Whether the text ends in a digit of any script, perhaps with a short unit after it. Spaces,
 // punctuation and symbols don't end a number, since "(12)" and "12%" can be squared too.
 fn ends_in_number(text: Str) -> Bool {
+  claim if ends_in_digit(text) { result }
+  claim if text.size == 0 { not result }
+  claim never panics
+
   var has_digit = false, letters_since = 0
   for char in text.chars {
+    invariant if ends_in_digit(text) {
+      ends_in_digit(_rest) or (_rest.size == 0 and has_digit and letters_since == 0)
+    }
+
+    invariant 0 <= letters_since <= text.size - _rest.size
+
     if is_numeral(char) {
       has_digit = true
       letters_since = 0
@@ -43,3 +60,5 @@ fn ends_in_number(text: Str) -> Bool {
 fn is_numeral(char: Char) -> Bool {
   char is '0'..='9' or unicode.category(char) is :decimal_number | :letter_number | :other_number
 }
+
+spec fn ends_in_digit(text: Str) -> Bool { text.size > 0 and '0' <= text[text.size - 1] <= '9' }

@@ -11,23 +11,50 @@ data MarkedNote { text: Text, places: Set<Place>, marker: Marker }
 
 // Returns the notes that are on at least one cell, in reading order.
 fn mark_notes(table: Table, notes: [Note], styles: [Style]) -> List<MarkedNote> {
-  var lifted = List<LiftedNote>()
-  for text, cells in cells_by_text(table, notes) {
-    lifted.push(LiftedNote { text, places: lift(table, cells) })
-  }
+  claim if succeeds { are_marked(table, notes, result) }
 
-  assign_markers(table, in_reading_order(lifted), styles)
+  assign_markers(table, in_reading_order(lift_notes(table, notes)), styles)
 }
 
-fn cells_by_text(table: Table, notes: [Note]) -> Map<Text, Set<Cell>> {
+fn lift_notes(table: Table, notes: [Note]) -> List<LiftedNote> {
   claim if succeeds {
-    every _, cells in result {
-      not cells.is_empty() and every cell in cells { table.has_cell(cell) }
+    every note in result { is_placed(table, notes, note.text, note.places) }
+  }
+
+  claim if succeeds {
+    every note in notes {
+      note.cells.is_empty() or any other in result { other.text == note.text }
     }
   }
 
+  claim if succeeds { have_different_texts(result) }
+
+  merged = cells_by_text(table, notes)
+  var lifted = List<LiftedNote>()
+  for text, cells in merged {
+    invariant every note in lifted {
+      is_placed(table, notes, note.text, note.places) and not _rest.has(note.text)
+    }
+
+    invariant every done, _ in merged {
+      _rest.has(done) or any note in lifted { note.text == done }
+    }
+
+    invariant have_different_texts(lifted)
+
+    lifted.push(LiftedNote { text, places: lift(table, cells) })
+  }
+
+  lifted
+}
+
+fn cells_by_text(table: Table, notes: [Note]) -> Map<Text, Set<Cell>> {
+  claim if succeeds { is_merged(table, notes, result) }
+
   var merged = Map<Text, Set<Cell>>()
   for index, note in notes {
+    invariant is_merged(table, notes[..index], merged)
+
     if looks_blank(note.text) { fail Refusal.blank_note(index) }
     if note.cells.first_where(cell => not table.has_cell(cell)) is some(cell) {
       fail Refusal.cell_outside_table(index, cell)
@@ -40,7 +67,11 @@ fn cells_by_text(table: Table, notes: [Note]) -> Map<Text, Set<Cell>> {
 }
 
 // The sort is stable, so notes that start at the same place stay in the caller's order.
-fn in_reading_order(take notes: List<LiftedNote>) -> List<LiftedNote> {
+fn in_reading_order(notes: [LiftedNote]) -> List<LiftedNote> {
+  claim every note in result { notes.has(note) }
+  claim every note in notes { result.has(note) }
+  claim if have_different_texts(notes) { have_different_texts(result) }
+
   // Each note's first place is found beforehand, so that the sort doesn't search for it again.
   starts = notes.map(note => first_position(note.places))
   order = List.filled_by(notes.size, index => index).sorted_by(index => starts[index])
@@ -53,8 +84,32 @@ fn first_position(places: Set<Place>) -> (Int, Int) {
 
 // Each style has its own count, so that none of them has gaps.
 fn assign_markers(table: Table, notes: [LiftedNote], styles: [Style]) -> List<MarkedNote> {
+  claim if succeeds {
+    result.size == notes.size and every i, note in result {
+      note.text == notes[i].text and identical(note.places, notes[i].places)
+    }
+  }
+
+  claim if succeeds {
+    every note in result { is_safe(table, note.marker.style, note.places) }
+  }
+
+  claim if succeeds { have_different_markers(result) }
+
   var marked = List<MarkedNote>(), counts = Map<Style, Size>()
-  for note in notes {
+  for index, note in notes {
+    invariant marked.size == index
+    invariant every i, done in marked {
+      done.text == notes[i].text and identical(done.places, notes[i].places)
+    }
+
+    invariant every done in marked { is_safe(table, done.marker.style, done.places) }
+    invariant every done in marked {
+      done.marker.ordinal <= (counts.get(done.marker.style) else 0)
+    }
+
+    invariant have_different_markers(marked)
+
     style = choose_style(table, note, styles)
     ordinal = (counts.get(style) else 0) + 1
     counts[style] = ordinal
@@ -70,10 +125,60 @@ fn assign_markers(table: Table, notes: [LiftedNote], styles: [Style]) -> List<Ma
 
 // A note has one marker, so a single place that follows a number rules numbers out for all of them.
 fn choose_style(table: Table, note: LiftedNote, styles: [Style]) -> Style {
+  claim if succeeds { is_safe(table, result, note.places) }
+
   preferred = styles.first() else fail Refusal.no_styles
   if preferred != :numbers { return preferred }
 
   hazard = note.places.keys().first_where(place => table.follows_number(place)) else return :numbers
   styles.first_where(style => style != :numbers)
     else fail Refusal.would_be_exponent(note.text, hazard)
+}
+
+spec fn is_attached(notes: [Note], text: Str, cell: Cell) -> Bool {
+  any note in notes { note.text == text and note.cells.has(cell) }
+}
+
+spec fn is_merged(table: Table, notes: [Note], merged: Map<Text, Set<Cell>>) -> Bool {
+  (every note in notes { note.cells.is_empty() or merged.has(note.text) })
+    and (every _, cells in merged {
+      every cell in cells { table.has_cell(cell) }
+    })
+    and every text, cells in merged {
+      every cell: Cell { cells.has(cell) == is_attached(notes, text, cell) }
+    }
+}
+
+spec fn is_placed(table: Table, notes: [Note], text: Str, places: Set<Place>) -> Bool {
+  (every cell: Cell {
+    if table.has_cell(cell) { covers(places, cell) == is_attached(notes, text, cell) }
+  }) and is_lifted(table, places)
+}
+
+spec fn is_safe(table: Table, style: Style, places: Set<Place>) -> Bool {
+  style != :numbers or every place in places { not ends_in_number(table.text_at(place)) }
+}
+
+spec fn have_different_texts(notes: [LiftedNote]) -> Bool {
+  every i in 0..notes.size {
+    every j in 0..i { notes[i].text != notes[j].text }
+  }
+}
+
+spec fn have_different_markers(notes: [MarkedNote]) -> Bool {
+  every i in 0..notes.size {
+    every j in 0..i { notes[i].marker != notes[j].marker }
+  }
+}
+
+spec fn are_marked(table: Table, notes: [Note], marked: [MarkedNote]) -> Bool {
+  (every note in marked { is_placed(table, notes, note.text, note.places) })
+    and (every note in marked { is_safe(table, note.marker.style, note.places) })
+    and (every note in notes {
+      note.cells.is_empty() or any other in marked { other.text == note.text }
+    })
+    and (every i in 0..marked.size {
+      every j in 0..i { marked[i].text != marked[j].text }
+    })
+    and have_different_markers(marked)
 }

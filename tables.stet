@@ -51,14 +51,20 @@ spec fn Table.has_place(self, place: Place) -> Bool {
   }
 }
 
+spec fn Table.text_at(self, place: Place) -> Str {
+  match place {
+    :title => @title
+    :column(column) if 0 <= column < @columns.size => @columns[column].heading
+    :row(row) if 0 <= row < @rows.size => @rows[row].heading
+    :cell(cell) if 0 <= cell.row < @rows.size and 0 <= cell.column < @rows[cell.row].cells.size =>
+      @rows[cell.row].cells[cell.column]
+    else => ""
+  }
+}
+
 // Whether the place is a title or a heading that isn't blank.
 spec fn Table.is_labeled(self, place: Place) -> Bool {
-  match place {
-    :title => not looks_blank(@title)
-    :column(column) => 0 <= column < @columns.size and not looks_blank(@columns[column].heading)
-    :row(row) => 0 <= row < @rows.size and not looks_blank(@rows[row].heading)
-    :cell(_) => false
-  }
+  place is not :cell(_) and @has_place(place) and not looks_blank(@text_at(place))
 }
 
 spec fn Place.is_inside(self, wide: Place) -> Bool {
