@@ -35,6 +35,8 @@ fn Marked.marker_list(self) -> Text { @markers.map(marker => marker.text()).join
 
 // Returns the row at which each page starts, and then the number of rows.
 fn page_bounds(row_count: Size, page_breaks: [Int]) -> List<Int> {
+  claim if succeeds { are_bounds(result, row_count) }
+
   if page_breaks.first_where(row => row < 0 or row > row_count) is some(row) {
     fail Refusal.break_outside_table(row)
   }
@@ -50,21 +52,86 @@ fn page_bounds(row_count: Size, page_breaks: [Int]) -> List<Int> {
   bounds
 }
 
+fn cut_into_pages(table: Table, notes: [MarkedNote], bounds: [Int]) -> List<Page> {
+  proved require table.is_even()
+    and have_different_markers(notes)
+    and are_bounds(bounds, table.rows.size)
+
+  claim hold_the_table(table, result)
+  claim every page in result {
+    shows_notes(page, notes) and explains_its_markers(page) and is_cut_from(table, page)
+  }
+
+  index = NoteIndex.of(notes)
+  var pages = List<Page>()
+  for at in 0..bounds.size - 1 {
+    invariant pages.size == at
+    invariant every i, page in pages {
+      page.first_row == bounds[i] and page.first_row + page.rows.size == bounds[i + 1]
+    }
+
+    invariant every page in pages {
+      shows_notes(page, notes) and explains_its_markers(page) and is_cut_from(table, page)
+    }
+
+    page = index.page(table, bounds[at], bounds[at + 1])
+    proof indexed_notes_are_shown(index, notes, page)
+    pages.push(page)
+  }
+
+  pages
+}
+
 // Lets a page be built in time that depends on its own size, and not on the number of notes.
 type NoteIndex { markers_at: Map<Place, List<Marker>>, texts: Map<Marker, Text> }
 
 fn NoteIndex.of(notes: [MarkedNote]) -> NoteIndex {
+  proved require have_different_markers(notes)
+
+  claim result.indexes(notes)
+
   var markers_at = Map<Place, List<Marker>>(), texts = Map<Marker, Text>()
-  for note in notes {
+  for at, note in notes {
+    invariant lists_places(markers_at, notes[..at]) and lists_texts(texts, notes[..at])
+
     texts[note.marker] = note.text
-    for place in note.places { markers_at.get_or_insert(place, []).push(note.marker) }
+    add_marker(edit markers_at, note.marker, note.places)
   }
 
   NoteIndex { markers_at, texts }
 }
 
+fn add_marker(edit markers_at: Map<Place, List<Marker>>, marker: Marker, places: Set<Place>) {
+  claim every place: Place {
+    every other: Marker {
+      is_listed(markers_at, place, other)
+        == (is_listed(old markers_at, place, other) or (other == marker and places.has(place)))
+    }
+  }
+
+  for place in places {
+    invariant every done: Place {
+      every other: Marker {
+        is_listed(markers_at, done, other)
+          == (is_listed(old markers_at, done, other)
+            or (other == marker and places.has(done) and not _rest.has(done)))
+      }
+    }
+
+    markers_at.get_or_insert(place, []).push(marker)
+  }
+}
+
 // Returns the page that has the rows from `start` up to `end`.
 fn NoteIndex.page(self, table: Table, start: Int, end: Int) -> Page {
+  proved require table.is_even() and 0 <= start <= end <= table.rows.size
+
+  claim result.first_row == start and result.rows.size == end - start
+  claim is_cut_from(table, result)
+  claim @marks(result)
+  claim explains_its_markers(result)
+  claim every footnote in result.footnotes { @texts.get(footnote.marker) == footnote.text }
+
   title = @marked(:title, table.title)
   headings = List.filled_by(
     table.columns.size,
@@ -79,6 +146,12 @@ fn NoteIndex.page(self, table: Table, start: Int, end: Int) -> Page {
 }
 
 fn NoteIndex.marked_row(self, row: Int, plain: Row) -> MarkedRow {
+  claim @is_marked(result.heading, :row(row), plain.heading)
+    and result.cells.size == plain.cells.size
+  claim every column, cell in result.cells {
+    @is_marked(cell, :cell(Cell { row, column }), plain.cells[column])
+  }
+
   MarkedRow {
     heading: @marked(:row(row), plain.heading),
     cells: List.filled_by(
@@ -89,6 +162,8 @@ fn NoteIndex.marked_row(self, row: Int, plain: Row) -> MarkedRow {
 }
 
 fn NoteIndex.marked(self, place: Place, text: Str) -> Marked {
+  claim @is_marked(result, place, text)
+
   markers = @markers_at.get(place) else return Marked { text, markers: [] }
   Marked { text, markers: in_lookup_order(markers) }
 }
@@ -98,6 +173,11 @@ fn NoteIndex.footnote(self, marker: Marker) -> Footnote {
 }
 
 fn markers_in(title: Marked, headings: [Marked], rows: [MarkedRow]) -> Set<Marker> {
+  claim every marker: Marker {
+    result.has(marker)
+      == (title.markers.has(marker) or any_has(headings, marker) or any_row_has(rows, marker))
+  }
+
   var markers = Set.of(title.markers)
   for heading in headings { markers.extend(heading.markers) }
   for row in rows {
@@ -110,5 +190,106 @@ fn markers_in(title: Marked, headings: [Marked], rows: [MarkedRow]) -> Set<Marke
 
 // Keeps each style together, as in 1, 2, a, b, *, so that a reader can find a marker in a list.
 fn in_lookup_order(take markers: List<Marker>) -> List<Marker> {
+  claim every marker: Marker { result.has(marker) == (old markers).has(marker) }
+
   markers.sorted_by(marker => (Int(marker.style), marker.ordinal))
+}
+
+spec fn are_bounds(bounds: [Int], row_count: Int) -> Bool {
+  bounds.size >= 2
+    and bounds[0] == 0
+    and bounds[bounds.size - 1] == row_count
+    and (every bound in bounds { 0 <= bound <= row_count })
+    and every i in 1..bounds.size { bounds[i - 1] <= bounds[i] }
+}
+
+spec fn any_has(all: [Marked], marker: Marker) -> Bool {
+  any marked in all { marked.markers.has(marker) }
+}
+
+spec fn any_row_has(rows: [MarkedRow], marker: Marker) -> Bool {
+  any row in rows {
+    row.heading.markers.has(marker) or any_has(row.cells, marker)
+  }
+}
+
+spec fn is_listed(markers_at: Map<Place, List<Marker>>, place: Place, marker: Marker) -> Bool {
+  markers_at.get(place) is some(markers) and markers.has(marker)
+}
+
+spec fn is_marked_at(notes: [MarkedNote], place: Place, marker: Marker) -> Bool {
+  any note in notes { note.marker == marker and note.places.has(place) }
+}
+
+spec fn lists_places(markers_at: Map<Place, List<Marker>>, notes: [MarkedNote]) -> Bool {
+  every place: Place {
+    every marker: Marker {
+      is_listed(markers_at, place, marker) == is_marked_at(notes, place, marker)
+    }
+  }
+}
+
+spec fn lists_texts(texts: Map<Marker, Text>, notes: [MarkedNote]) -> Bool {
+  (every note in notes { texts.get(note.marker) == note.text }) and every marker, _ in texts {
+    any note in notes { note.marker == marker }
+  }
+}
+
+spec fn NoteIndex.indexes(self, notes: [MarkedNote]) -> Bool {
+  lists_places(@markers_at, notes) and lists_texts(@texts, notes)
+}
+
+spec fn NoteIndex.is_marked(self, marked: Marked, place: Place, text: Str) -> Bool {
+  marked.text == text and every marker: Marker {
+    marked.markers.has(marker) == is_listed(@markers_at, place, marker)
+  }
+}
+
+spec fn NoteIndex.marks(self, page: Page) -> Bool {
+  every place: Place {
+    every marker: Marker {
+      page.has_marker(place, marker)
+        == (page.shows(place) and is_listed(@markers_at, place, marker))
+    }
+  }
+}
+
+// Whether the page has just these notes' markers, and takes its footnotes from them.
+spec fn shows_notes(page: Page, notes: [MarkedNote]) -> Bool {
+  (every place: Place {
+    every marker: Marker {
+      page.has_marker(place, marker) == (page.shows(place) and is_marked_at(notes, place, marker))
+    }
+  })
+    and every footnote in page.footnotes {
+      any note in notes {
+        note.marker == footnote.marker and note.text == footnote.text
+      }
+    }
+}
+
+proof fn indexed_notes_are_shown(index: NoteIndex, notes: [MarkedNote], page: Page) {
+  require index.indexes(notes) and index.marks(page)
+  require every footnote in page.footnotes { index.texts.get(footnote.marker) == footnote.text }
+  claim shows_notes(page, notes)
+}
+
+proof fn shown_notes_cover(table: Table, notes: [Note], marked: [MarkedNote], page: Page) {
+  require are_marked(table, notes, marked)
+    and shows_notes(page, marked)
+    and explains_its_markers(page)
+    and is_cut_from(table, page)
+  claim covers_exactly(table, notes, page)
+}
+
+proof fn shown_notes_are_lifted(table: Table, notes: [Note], marked: [MarkedNote], page: Page) {
+  require are_marked(table, notes, marked) and shows_notes(page, marked)
+  claim lifts_fully(table, notes, page)
+}
+
+proof fn shown_notes_are_safe(table: Table, notes: [Note], marked: [MarkedNote], page: Page) {
+  require are_marked(table, notes, marked)
+    and shows_notes(page, marked)
+    and is_cut_from(table, page)
+  claim has_no_exponent(page)
 }

@@ -6,7 +6,7 @@ pub module
 import markup
 import unicode
 
-part tables, notes, refusals, lifting, exponents, markers, pages, plain_text, html_output
+part tables, notes, refusals, lifting, exponents, markers, pages, plain_text, html_output, promises
 
 // Marks the table with its notes, and returns its pages, of which there's at least one.
 //
@@ -18,11 +18,43 @@ pub fn annotate(
   page_breaks: [Int] = [],
   styles: [Style] = [:numbers, :letters],
 ) -> List<Page> fails Refusal {
+  claim if succeeds {
+    every page in result { covers_exactly(table, notes, page) }
+  }
+
+  claim if succeeds {
+    every page in result { lifts_fully(table, notes, page) }
+  }
+
+  claim if succeeds {
+    every page in result { explains_its_markers(page) }
+  }
+
+  claim if succeeds {
+    every page in result { has_no_exponent(page) }
+  }
+
+  claim if succeeds { keep_their_markers(result) }
+  claim if succeeds { hold_the_table(table, result) }
+
   if table.rows.find_where(row => row.cells.size != table.columns.size) is some(row) {
     fail Refusal.uneven_row(row)
   }
 
   bounds = page_bounds(table.rows.size, page_breaks)
-  index = NoteIndex.of(mark_notes(table, notes, styles))
-  List.filled_by(bounds.size - 1, page => index.page(table, bounds[page], bounds[page + 1]))
+  marked = mark_notes(table, notes, styles)
+  pages = cut_into_pages(table, marked, bounds)
+  prove every page in pages { covers_exactly(table, notes, page) } by {
+    shown_notes_cover(table, notes, marked, page)
+  }
+
+  prove every page in pages { lifts_fully(table, notes, page) } by {
+    shown_notes_are_lifted(table, notes, marked, page)
+  }
+
+  prove every page in pages { has_no_exponent(page) } by {
+    shown_notes_are_safe(table, notes, marked, page)
+  }
+
+  pages
 }

@@ -42,6 +42,10 @@ fn Table.has_cell(self, cell: Cell) -> Bool {
   0 <= cell.row < @rows.size and 0 <= cell.column < @columns.size
 }
 
+spec fn Table.is_even(self) -> Bool {
+  every row in @rows { row.cells.size == @columns.size }
+}
+
 spec fn Table.has_place(self, place: Place) -> Bool {
   match place {
     :title => true

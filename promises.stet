@@ -1,0 +1,113 @@
+// What `annotate` claims, in terms of the pages that a reader sees. None of this is compiled.
+
+part of tablenotes
+
+// For each cell on the page, the markers that apply to it lead to just the notes attached to it.
+spec fn covers_exactly(table: Table, notes: [Note], page: Page) -> Bool {
+  every cell: Cell {
+    if table.has_cell(cell) and page.first_row <= cell.row < page.first_row + page.rows.size {
+      (every footnote in page.footnotes {
+        page.applies(footnote.marker, cell) == is_attached(notes, footnote.text, cell)
+      })
+        and every note in notes {
+          if note.cells.has(cell) {
+            any footnote in page.footnotes { footnote.text == note.text }
+          }
+        }
+    }
+  }
+}
+
+// A note that's on all of a titled table, or all of a headed row or column, has no marker inside
+// it.
+spec fn lifts_fully(table: Table, notes: [Note], page: Page) -> Bool {
+  every footnote in page.footnotes {
+    every wide: Place {
+      if table.is_labeled(wide) and is_attached_throughout(table, notes, footnote.text, wide) {
+        every place: Place {
+          if place.is_inside(wide) { not page.has_marker(place, footnote.marker) }
+        }
+      }
+    }
+  }
+}
+
+spec fn explains_its_markers(page: Page) -> Bool {
+  every marker: Marker {
+    (any footnote in page.footnotes { footnote.marker == marker })
+      == (page.title.markers.has(marker)
+        or any_has(page.headings, marker)
+        or any_row_has(page.rows, marker))
+  }
+}
+
+spec fn has_no_exponent(page: Page) -> Bool {
+  every place: Place {
+    if page.at(place) is some(marked)
+        and (ends_in_digit(marked.text) or ends_in_number(marked.text)) {
+      every marker in marked.markers { marker.style != :numbers }
+    }
+  }
+}
+
+spec fn keep_their_markers(pages: [Page]) -> Bool {
+  every one in pages {
+    every other in pages {
+      every a in one.footnotes {
+        every b in other.footnotes { (a.text == b.text) == (a.marker == b.marker) }
+      }
+    }
+  }
+}
+
+// Each page starts where the last one ended, and together they have all of the table's rows.
+spec fn hold_the_table(table: Table, pages: [Page]) -> Bool {
+  pages.size > 0
+    and pages[0].first_row == 0
+    and (every i in 1..pages.size {
+      pages[i].first_row == pages[i - 1].first_row + pages[i - 1].rows.size
+    })
+    and pages[pages.size - 1].first_row + pages[pages.size - 1].rows.size == table.rows.size
+    and every page in pages { is_cut_from(table, page) }
+}
+
+spec fn is_cut_from(table: Table, page: Page) -> Bool {
+  page.corner == table.corner
+    and page.headings.size == table.columns.size
+    and (every row in page.rows { row.cells.size == table.columns.size })
+    and every place: Place {
+      if page.at(place) is some(marked) { marked.text == table.text_at(place) }
+    }
+}
+
+spec fn is_attached_throughout(table: Table, notes: [Note], text: Str, wide: Place) -> Bool {
+  every cell: Cell {
+    if table.has_cell(cell) and Place.cell(cell).is_inside(wide) { is_attached(notes, text, cell) }
+  }
+}
+
+spec fn Page.applies(self, marker: Marker, cell: Cell) -> Bool {
+  @has_marker(:title, marker)
+    or @has_marker(:column(cell.column), marker)
+    or @has_marker(:row(cell.row), marker)
+    or @has_marker(:cell(cell), marker)
+}
+
+spec fn Page.has_marker(self, place: Place, marker: Marker) -> Bool {
+  @at(place) is some(marked) and marked.markers.has(marker)
+}
+
+spec fn Page.shows(self, place: Place) -> Bool { @at(place) is not none }
+
+spec fn Page.at(self, place: Place) -> Marked? {
+  match place {
+    :title => @title
+    :column(column) if 0 <= column < @headings.size => @headings[column]
+    :row(row) if 0 <= row - @first_row < @rows.size => @rows[row - @first_row].heading
+    :cell(cell)
+      if 0 <= cell.row - @first_row < @rows.size
+        and 0 <= cell.column < @rows[cell.row - @first_row].cells.size =>
+          @rows[cell.row - @first_row].cells[cell.column]
+    else => none
+  }
+}
