@@ -11,12 +11,14 @@ data MarkedNote { text: Text, places: Set<Place>, marker: Marker }
 
 // Returns the notes that are on at least one cell, in reading order.
 fn mark_notes(table: Table, notes: [Note], styles: [Style]) -> List<MarkedNote> {
+  claim if styles.any(style => style != :numbers) { succeeds == notes_fit(table, notes) }
   claim if succeeds { are_marked(table, notes, result) }
 
   assign_markers(table, in_reading_order(lift_notes(table, notes)), styles)
 }
 
 fn lift_notes(table: Table, notes: [Note]) -> List<LiftedNote> {
+  claim succeeds == notes_fit(table, notes)
   claim if succeeds {
     every note in result { is_placed(table, notes, note.text, note.places) }
   }
@@ -49,6 +51,7 @@ fn lift_notes(table: Table, notes: [Note]) -> List<LiftedNote> {
 }
 
 fn cells_by_text(table: Table, notes: [Note]) -> Map<Text, Set<Cell>> {
+  claim succeeds == notes_fit(table, notes)
   claim if succeeds { is_merged(table, notes, result) }
 
   var merged = Map<Text, Set<Cell>>()
@@ -84,6 +87,7 @@ fn first_position(places: Set<Place>) -> (Int, Int) {
 
 // Each style has its own count, so that none of them has gaps.
 fn assign_markers(table: Table, notes: [LiftedNote], styles: [Style]) -> List<MarkedNote> {
+  claim if styles.any(style => style != :numbers) { succeeds }
   claim if succeeds {
     result.size == notes.size and every i, note in result {
       note.text == notes[i].text and identical(note.places, notes[i].places)
@@ -125,6 +129,7 @@ fn assign_markers(table: Table, notes: [LiftedNote], styles: [Style]) -> List<Ma
 
 // A note has one marker, so a single place that follows a number rules numbers out for all of them.
 fn choose_style(table: Table, note: LiftedNote, styles: [Style]) -> Style {
+  claim if styles.any(style => style != :numbers) { succeeds }
   claim if succeeds { is_safe(table, result, note.places) }
 
   preferred = styles.first() else fail Refusal.no_styles

@@ -35,7 +35,11 @@ fn Marked.marker_list(self) -> Text { @markers.map(marker => marker.text()).join
 
 // Returns the row at which each page starts, and then the number of rows.
 fn page_bounds(row_count: Size, page_breaks: [Int]) -> List<Int> {
+  claim succeeds == every row in page_breaks { 0 <= row <= row_count }
   claim if succeeds { are_bounds(result, row_count) }
+  claim if succeeds {
+    every row in 1..row_count { result.has(row) == page_breaks.has(row) }
+  }
 
   if page_breaks.first_where(row => row < 0 or row > row_count) is some(row) {
     fail Refusal.break_outside_table(row)
@@ -58,6 +62,7 @@ fn cut_into_pages(table: Table, notes: [MarkedNote], bounds: [Int]) -> List<Page
     and are_bounds(bounds, table.rows.size)
 
   claim hold_the_table(table, result)
+  claim result.size == bounds.size - 1 and every at, page in result { page.first_row == bounds[at] }
   claim every page in result {
     shows_notes(page, notes) and explains_its_markers(page) and is_cut_from(table, page)
   }

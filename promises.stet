@@ -71,6 +71,24 @@ spec fn hold_the_table(table: Table, pages: [Page]) -> Bool {
     and every page in pages { is_cut_from(table, page) }
 }
 
+spec fn break_at(table: Table, page_breaks: [Int], pages: [Page]) -> Bool {
+  every row in 1..table.rows.size {
+    page_breaks.has(row) == any page in pages { page.first_row == row }
+  }
+}
+
+spec fn is_well_formed(table: Table, notes: [Note], page_breaks: [Int]) -> Bool {
+  table.is_even()
+    and notes_fit(table, notes)
+    and every row in page_breaks { 0 <= row <= table.rows.size }
+}
+
+spec fn notes_fit(table: Table, notes: [Note]) -> Bool {
+  every note in notes {
+    not looks_blank(note.text) and every cell in note.cells { table.has_cell(cell) }
+  }
+}
+
 spec fn is_cut_from(table: Table, page: Page) -> Bool {
   page.corner == table.corner
     and page.headings.size == table.columns.size

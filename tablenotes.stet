@@ -35,7 +35,14 @@ pub fn annotate(
   }
 
   claim if succeeds { keep_their_markers(result) }
-  claim if succeeds { hold_the_table(table, result) }
+  claim if succeeds {
+    hold_the_table(table, result) and break_at(table, page_breaks, result)
+  }
+
+  // Given a style besides numbers, it refuses just the input that's malformed.
+  claim if styles.any(style => style != :numbers) {
+    succeeds == is_well_formed(table, notes, page_breaks)
+  }
 
   if table.rows.find_where(row => row.cells.size != table.columns.size) is some(row) {
     fail Refusal.uneven_row(row)
