@@ -22,8 +22,6 @@ fn Row.follows_number(self, column: Int) -> Bool {
   claim if 0 <= column < @cells.size and ends_in_number(@cells[column]) { result }
 
   for at in reverse 0..column + 1 {
-    invariant at > column or not ends_in_number(@cells[column])
-
     if ends_in_number(@cells[at]) { return true }
     if not looks_blank(@cells[at]) { return false }
   }
@@ -43,8 +41,6 @@ fn ends_in_number(text: Str) -> Bool {
     invariant if ends_in_digit(text) {
       ends_in_digit(_rest) or (_rest.size == 0 and has_digit and letters_since == 0)
     }
-
-    invariant 0 <= letters_since <= text.size - _rest.size
 
     if is_numeral(char) {
       has_digit = true

@@ -20,12 +20,7 @@ fn lift(table: Table, cells: Set<Cell>) -> Set<Place> {
     return Set.of([Place.title])
   }
 
-  places = places_within(cells, lifted_columns(table, cells), lifted_rows(table, cells))
-  prove every cell: Cell {
-    if table.has_cell(cell) { covers(places, cell) == cells.has(cell) }
-  }
-
-  places
+  places_within(cells, lifted_columns(table, cells), lifted_rows(table, cells))
 }
 
 // Puts each cell's marker on its column if that's one of `columns`, or else likewise on its row.

@@ -38,12 +38,6 @@ fn lift_notes(table: Table, notes: [Note]) -> List<LiftedNote> {
       is_placed(table, notes, note.text, note.places) and not _rest.has(note.text)
     }
 
-    invariant every done, _ in merged {
-      _rest.has(done) or any note in lifted { note.text == done }
-    }
-
-    invariant have_different_texts(lifted)
-
     lifted.push(LiftedNote { text, places: lift(table, cells) })
   }
 
@@ -103,16 +97,10 @@ fn assign_markers(table: Table, notes: [LiftedNote], styles: [Style]) -> List<Ma
   var marked = List<MarkedNote>(), counts = Map<Style, Size>()
   for index, note in notes {
     invariant marked.size == index
-    invariant every i, done in marked {
-      done.text == notes[i].text and identical(done.places, notes[i].places)
-    }
 
-    invariant every done in marked { is_safe(table, done.marker.style, done.places) }
     invariant every done in marked {
       done.marker.ordinal <= (counts.get(done.marker.style) else 0)
     }
-
-    invariant have_different_markers(marked)
 
     style = choose_style(table, note, styles)
     ordinal = (counts.get(style) else 0) + 1
@@ -138,10 +126,6 @@ fn choose_style(table: Table, note: LiftedNote, styles: [Style]) -> Style {
   hazard = note.places.keys().first_where(place => table.follows_number(place)) else return :numbers
   styles.first_where(style => style != :numbers)
     else fail Refusal.would_be_exponent(note.text, hazard)
-}
-
-spec fn is_attached(notes: [Note], text: Str, cell: Cell) -> Bool {
-  any note in notes { note.text == text and note.cells.has(cell) }
 }
 
 spec fn is_merged(table: Table, notes: [Note], merged: Map<Text, Set<Cell>>) -> Bool {

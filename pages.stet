@@ -80,7 +80,6 @@ fn cut_into_pages(table: Table, notes: [MarkedNote], bounds: [Int]) -> List<Page
     }
 
     page = index.page(table, bounds[at], bounds[at + 1])
-    proof indexed_notes_are_shown(index, notes, page)
     pages.push(page)
   }
 
@@ -198,103 +197,4 @@ fn in_lookup_order(take markers: List<Marker>) -> List<Marker> {
   claim every marker: Marker { result.has(marker) == (old markers).has(marker) }
 
   markers.sorted_by(marker => (Int(marker.style), marker.ordinal))
-}
-
-spec fn are_bounds(bounds: [Int], row_count: Int) -> Bool {
-  bounds.size >= 2
-    and bounds[0] == 0
-    and bounds[bounds.size - 1] == row_count
-    and (every bound in bounds { 0 <= bound <= row_count })
-    and every i in 1..bounds.size { bounds[i - 1] <= bounds[i] }
-}
-
-spec fn any_has(all: [Marked], marker: Marker) -> Bool {
-  any marked in all { marked.markers.has(marker) }
-}
-
-spec fn any_row_has(rows: [MarkedRow], marker: Marker) -> Bool {
-  any row in rows {
-    row.heading.markers.has(marker) or any_has(row.cells, marker)
-  }
-}
-
-spec fn is_listed(markers_at: Map<Place, List<Marker>>, place: Place, marker: Marker) -> Bool {
-  markers_at.get(place) is some(markers) and markers.has(marker)
-}
-
-spec fn is_marked_at(notes: [MarkedNote], place: Place, marker: Marker) -> Bool {
-  any note in notes { note.marker == marker and note.places.has(place) }
-}
-
-spec fn lists_places(markers_at: Map<Place, List<Marker>>, notes: [MarkedNote]) -> Bool {
-  every place: Place {
-    every marker: Marker {
-      is_listed(markers_at, place, marker) == is_marked_at(notes, place, marker)
-    }
-  }
-}
-
-spec fn lists_texts(texts: Map<Marker, Text>, notes: [MarkedNote]) -> Bool {
-  (every note in notes { texts.get(note.marker) == note.text }) and every marker, _ in texts {
-    any note in notes { note.marker == marker }
-  }
-}
-
-spec fn NoteIndex.indexes(self, notes: [MarkedNote]) -> Bool {
-  lists_places(@markers_at, notes) and lists_texts(@texts, notes)
-}
-
-spec fn NoteIndex.is_marked(self, marked: Marked, place: Place, text: Str) -> Bool {
-  marked.text == text and every marker: Marker {
-    marked.markers.has(marker) == is_listed(@markers_at, place, marker)
-  }
-}
-
-spec fn NoteIndex.marks(self, page: Page) -> Bool {
-  every place: Place {
-    every marker: Marker {
-      page.has_marker(place, marker)
-        == (page.shows(place) and is_listed(@markers_at, place, marker))
-    }
-  }
-}
-
-// Whether the page has just these notes' markers, and takes its footnotes from them.
-spec fn shows_notes(page: Page, notes: [MarkedNote]) -> Bool {
-  (every place: Place {
-    every marker: Marker {
-      page.has_marker(place, marker) == (page.shows(place) and is_marked_at(notes, place, marker))
-    }
-  })
-    and every footnote in page.footnotes {
-      any note in notes {
-        note.marker == footnote.marker and note.text == footnote.text
-      }
-    }
-}
-
-proof fn indexed_notes_are_shown(index: NoteIndex, notes: [MarkedNote], page: Page) {
-  require index.indexes(notes) and index.marks(page)
-  require every footnote in page.footnotes { index.texts.get(footnote.marker) == footnote.text }
-  claim shows_notes(page, notes)
-}
-
-proof fn shown_notes_cover(table: Table, notes: [Note], marked: [MarkedNote], page: Page) {
-  require are_marked(table, notes, marked)
-    and shows_notes(page, marked)
-    and explains_its_markers(page)
-    and is_cut_from(table, page)
-  claim covers_exactly(table, notes, page)
-}
-
-proof fn shown_notes_are_lifted(table: Table, notes: [Note], marked: [MarkedNote], page: Page) {
-  require are_marked(table, notes, marked) and shows_notes(page, marked)
-  claim lifts_fully(table, notes, page)
-}
-
-proof fn shown_notes_are_safe(table: Table, notes: [Note], marked: [MarkedNote], page: Page) {
-  require are_marked(table, notes, marked)
-    and shows_notes(page, marked)
-    and is_cut_from(table, page)
-  claim has_no_exponent(page)
 }

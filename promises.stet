@@ -98,6 +98,10 @@ spec fn is_cut_from(table: Table, page: Page) -> Bool {
     }
 }
 
+spec fn is_attached(notes: [Note], text: Str, cell: Cell) -> Bool {
+  any note in notes { note.text == text and note.cells.has(cell) }
+}
+
 spec fn is_attached_throughout(table: Table, notes: [Note], text: Str, wide: Place) -> Bool {
   every cell: Cell {
     if table.has_cell(cell) and Place.cell(cell).is_inside(wide) { is_attached(notes, text, cell) }
@@ -127,5 +131,15 @@ spec fn Page.at(self, place: Place) -> Marked? {
         and 0 <= cell.column < @rows[cell.row - @first_row].cells.size =>
           @rows[cell.row - @first_row].cells[cell.column]
     else => none
+  }
+}
+
+spec fn any_has(all: [Marked], marker: Marker) -> Bool {
+  any marked in all { marked.markers.has(marker) }
+}
+
+spec fn any_row_has(rows: [MarkedRow], marker: Marker) -> Bool {
+  any row in rows {
+    row.heading.markers.has(marker) or any_has(row.cells, marker)
   }
 }

@@ -6,7 +6,8 @@ pub module
 import markup
 import unicode
 
-part tables, notes, refusals, lifting, exponents, markers, pages, plain_text, html_output, promises
+part tables, notes, refusals, lifting, exponents, markers, pages, plain_text, html_output
+part promises, proofs/pages
 
 // Marks the table with its notes, and returns its pages, of which there's at least one.
 //
