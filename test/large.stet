@@ -1,0 +1,41 @@
+// Annotates and draws tables far larger than a printed report, so that work which grows faster than
+// the table would show up as a script that doesn't finish.
+import tablenotes { Cell, Column, Note, Row, Table }
+
+fn figures(rows: Size, columns: Size) -> Table {
+  Table {
+    title: "Figures",
+    columns: List.filled(columns, Column { heading: "Amount", align: :right }),
+    rows: List.filled(rows, Row { heading: "Item", cells: List.filled(columns, Text("12.5")) }),
+  }
+}
+
+// Notes the whole table, every other column, and one cell of each row with a note of its own.
+fn check_size(rows: Size, columns: Size, page_size: Int) {
+  table = figures(rows, columns)
+  var notes: List<Note> = [Note { text: "Everywhere.", cells: table.all_cells() }]
+  for column in 0..columns by 2 {
+    notes.push(Note { text: "Column {column}.", cells: table.column_cells(column) })
+  }
+
+  for row in 0..rows {
+    notes.push(Note { text: "Row {row}.", cells: [Cell { row, column: row % columns }] })
+  }
+
+  page_breaks = List.filled_by(rows / page_size, page => page * page_size)
+  pages = tablenotes.annotate(table, notes, page_breaks)
+  if pages.size != rows / page_size { panic("there are {pages.size} pages") }
+
+  footnotes = 1 + columns / 2 + page_size
+  for page in pages {
+    // The title, the headings, the rule and the gap above the notes take a line each.
+    if page.to_text().count("\n") != 4 + page_size + footnotes { panic("the text is wrong") }
+    if page.to_html().text().count("<sup>") != 2 * footnotes { panic("the HTML is wrong") }
+  }
+}
+
+fn main() {
+  check_size(rows: 100_000, columns: 10, page_size: 50)
+  check_size(rows: 100_000, columns: 10, page_size: 100_000)
+  check_size(rows: 10, columns: 100_000, page_size: 10)
+}
