@@ -14,3 +14,15 @@
 5. A numeric marker never follows a number.
 6. Markers are handed out in reading order.
 7. Every row of my table comes out once, in order, with its text unchanged.
+
+## Other rules
+- Text counts as a number if its last digit, in any script, has at most two letters after it. So "12%", "(12)", "3½", "Q1" and "5 km" count, and "2024 GDP" and "5 users" don't.
+- A blank cell counts as a number if the nearest text to its left does.
+- Text is blank if it has only spaces and invisible characters.
+- A blank title or heading never carries a marker. The note goes to the next widest place, trying columns before rows.
+- Reading order is the title, the columns' headings, and then each row from its heading. Notes that start at the same place keep the caller's order.
+- Each style has its own count. Markers and footnotes are listed as numbers, then letters, then symbols.
+- A note on no cells is left out, and takes no marker.
+- Page breaks may be in any order. One that's repeated, or at either end of the table, makes no empty page. A table with no rows has one page.
+- A page is drawn without its title, its columns' headings or its rows' headings if those are all blank there.
+- In text, markers are in brackets, whitespace in a cell or a note becomes single spaces, and control characters become U+FFFD. Long lines aren't wrapped.
