@@ -2,37 +2,7 @@
 // package.
 import sim
 import tablenotes { Cell, Column, Marked, Marker, Note, Page, Place, Row, Style, Table, annotate }
-
-const texts: List<Text> = ["", "word", "word", "12"]
-
-fn random_text() -> Text { texts[Sim.below(texts.size)] }
-
-fn random_table() -> Table {
-  width = Sim.below(5)
-  Table {
-    title: random_text(),
-    corner: random_text(),
-    columns: List.filled_by(width, _ => Column { heading: random_text() }),
-    rows: List.filled_by(Sim.below(6), _ => Row {
-      heading: random_text(),
-      cells: List.filled_by(width, _ => random_text()),
-    }),
-  }
-}
-
-// Whole rows and columns would be rare if each cell were drawn by itself.
-fn random_note(table: Table) -> Note {
-  var cells = table.all_cells().filter(_ => Sim.below(5) == 0)
-  for row in 0..table.rows.size {
-    if Sim.below(4) == 0 { cells.append(table.row_cells(row)) }
-  }
-
-  for column in 0..table.columns.size {
-    if Sim.below(4) == 0 { cells.append(table.column_cells(column)) }
-  }
-
-  Note { text: "note {Sim.below(6)}", cells }
-}
+import ./random_tables { blanks, numbers, random_breaks, random_note, random_table }
 
 data Spot { place: Place, marked: Marked, last_text: Text }
 
@@ -48,7 +18,7 @@ fn spots(page: Page) -> List<Spot> {
     var last_text = copy line.heading.text
     all.push(Spot { place: :row(row), marked: line.heading, last_text })
     for column, marked in line.cells {
-      if marked.text != "" { last_text = marked.text }
+      if not blanks.has(marked.text) { last_text = marked.text }
       all.push(Spot { place: :cell(Cell { row, column }), marked, last_text })
     }
   }
@@ -97,9 +67,9 @@ fn expect_widest(table: Table, notes: [Note], page: Page) {
   for spot in spots(page) {
     for marker in spot.marked.markers {
       cells = attached(notes, explanation(page, marker))
-      expect spot.place is :cell(_) or spot.marked.text != ""
+      expect spot.place is :cell(_) or not blanks.has(spot.marked.text)
       for wider in spots(page) {
-        if is_inside(spot.place, wider.place) and wider.marked.text != "" {
+        if is_inside(spot.place, wider.place) and not blanks.has(wider.marked.text) {
           expect not cells.has_all(Set.of(cells_under(table, wider.place)))
         }
       }
@@ -127,7 +97,7 @@ fn expect_markers_in_order(pages: [Page], styles: [Style]) {
         }
 
         expect seen[marker] == explanation(page, marker)
-        if spot.last_text == "12" { follows_number.add(marker) }
+        if numbers.has(spot.last_text) { follows_number.add(marker) }
       }
     }
 
@@ -147,6 +117,7 @@ fn expect_same_table(table: Table, page_breaks: [Int], pages: [Page]) {
   for page in pages {
     expect page.title.text == table.title and page.corner == table.corner
     expect page.headings.map(heading => heading.text) == table.columns.map(column => column.heading)
+    expect page.alignments == table.columns.map(column => column.align)
     expect page.first_row == rows.size and (not page.rows.is_empty() or pages.size == 1)
     for offset, row in page.rows {
       expect (offset == 0) == (rows.is_empty() or page_breaks.has(rows.size))
@@ -170,8 +141,7 @@ fn expect_every_rule(table: Table, notes: [Note], page_breaks: [Int], styles: [S
 test "the rules hold for random tables, notes, breaks and styles" (preferred: List<Style>) {
   table = random_table()
   notes = List.filled_by(Sim.below(7), _ => random_note(table))
-  page_breaks = List.filled_by(Sim.below(4), _ => Sim.below(table.rows.size + 1))
-  expect_every_rule(table, notes, page_breaks, preferred + [:letters])
+  expect_every_rule(table, notes, random_breaks(table), preferred + [:letters])
 }
 
 test "numbers alone are refused only where a second style would have been used" (_run: u8) {

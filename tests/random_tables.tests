@@ -1,0 +1,50 @@
+// Random tables and notes for the tests in this folder.
+import sim
+import tablenotes { Align, Column, Note, Row, Table }
+
+// A test knows what kind of text it has from these lists, and doesn't ask the package.
+pub const blanks: List<Text> = ["", " ", "\u{a0}"]
+pub const numbers: List<Text> = ["12", "3.5%", "5 km", "١٢"]
+const words: List<Text> = ["word", "n/a", "5 users", "<b>&"]
+
+fn random_text() -> Text {
+  match Sim.below(3) {
+    0 => sim.one_of(blanks)
+    1 => sim.one_of(numbers)
+    else => sim.one_of(words)
+  }
+}
+
+pub fn random_table() -> Table {
+  width = Sim.below(5)
+  Table {
+    title: random_text(),
+    corner: random_text(),
+    columns: List.filled_by(width, _ => Column {
+      heading: random_text(),
+      align: sim.one_of(Align.all),
+    }),
+    rows: List.filled_by(Sim.below(6), _ => Row {
+      heading: random_text(),
+      cells: List.filled_by(width, _ => random_text()),
+    }),
+  }
+}
+
+// Whole rows and columns would be rare if each cell were drawn by itself.
+pub fn random_note(table: Table) -> Note {
+  var cells = table.all_cells().filter(_ => Sim.below(5) == 0)
+  for row in 0..table.rows.size {
+    if Sim.below(4) == 0 { cells.append(table.row_cells(row)) }
+  }
+
+  for column in 0..table.columns.size {
+    if Sim.below(4) == 0 { cells.append(table.column_cells(column)) }
+  }
+
+  Note { text: "note {Sim.below(6)}", cells }
+}
+
+pub fn random_breaks(table: Table) -> List<Int> {
+  List.filled_by(Sim.below(4), _ => Sim.below(table.rows.size + 1))
+}
