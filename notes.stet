@@ -53,7 +53,7 @@ fn cells_by_text(table: Table, notes: [Note]) -> Map<Text, Set<Cell>> {
     invariant is_merged(table, notes[..index], merged)
 
     if looks_blank(note.text) { fail Refusal.blank_note(index) }
-    if note.cells.first_where(cell => not table.has_cell(cell)) is some(cell) {
+    if note.cells.first_where(cell => table.is_outside(cell)) is some(cell) {
       fail Refusal.cell_outside_table(index, cell)
     }
 

@@ -38,7 +38,11 @@ fn Place.reading_position(self) -> (Int, Int) {
   }
 }
 
-fn Table.has_cell(self, cell: Cell) -> Bool {
+fn Table.is_outside(self, cell: Cell) -> Bool {
+  cell.row < 0 or cell.row >= @rows.size or cell.column < 0 or cell.column >= @columns.size
+}
+
+spec fn Table.has_cell(self, cell: Cell) -> Bool {
   0 <= cell.row < @rows.size and 0 <= cell.column < @columns.size
 }
 
@@ -80,17 +84,41 @@ spec fn Place.is_inside(self, wide: Place) -> Bool {
   }
 }
 
+// Lists a row's cells from left to right. If there's no such row, `annotate` refuses them.
 pub fn Table.row_cells(self, row: Int) -> List<Cell> {
+  claim every cell: Cell {
+    result.has(cell) == (cell.row == row and 0 <= cell.column < @columns.size)
+  }
+
+  claim result.size == @columns.size and every at, cell in result { cell.column == at }
+
   List.filled_by(@columns.size, column => Cell { row, column })
 }
 
+// Lists a column's cells from top to bottom. If there's no such column, `annotate` refuses them.
 pub fn Table.column_cells(self, column: Int) -> List<Cell> {
+  claim every cell: Cell {
+    result.has(cell) == (cell.column == column and 0 <= cell.row < @rows.size)
+  }
+
+  claim result.size == @rows.size and every at, cell in result { cell.row == at }
+
   List.filled_by(@rows.size, row => Cell { row, column })
 }
 
+// Lists the table's cells, row by row.
 pub fn Table.all_cells(self) -> List<Cell> {
+  claim every cell: Cell { result.has(cell) == @has_cell(cell) }
+  claim result.size == @rows.size * @columns.size
+
   var cells = List<Cell>()
-  for row in 0..@rows.size { cells.append(@row_cells(row)) }
+  for row in 0..@rows.size {
+    invariant every cell: Cell { cells.has(cell) == (@has_cell(cell) and cell.row < row) }
+    invariant cells.size == row * @columns.size
+
+    cells.append(@row_cells(row))
+  }
+
   cells
 }
 
