@@ -145,7 +145,9 @@ spec fn is_placed(table: Table, notes: [Note], text: Str, places: Set<Place>) ->
 }
 
 spec fn is_safe(table: Table, style: Style, places: Set<Place>) -> Bool {
-  style != :numbers or every place in places { not ends_in_number(table.text_at(place)) }
+  style != :numbers or every place in places {
+    not ends_in_digit(table.text_at(place)) and not table.is_after_number(place)
+  }
 }
 
 spec fn have_different_texts(notes: [LiftedNote]) -> Bool {

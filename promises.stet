@@ -41,10 +41,11 @@ spec fn explains_its_markers(page: Page) -> Bool {
   }
 }
 
-spec fn has_no_exponent(page: Page) -> Bool {
+// exponents.stet says what a number is. The test for a final digit doesn't depend on that.
+spec fn has_no_exponent(table: Table, page: Page) -> Bool {
   every place: Place {
     if page.at(place) is some(marked)
-        and (ends_in_digit(marked.text) or ends_in_number(marked.text)) {
+        and (ends_in_digit(marked.text) or table.is_after_number(place)) {
       every marker in marked.markers { marker.style != :numbers }
     }
   }
@@ -85,7 +86,7 @@ spec fn is_well_formed(table: Table, notes: [Note], page_breaks: [Int]) -> Bool 
 
 spec fn notes_fit(table: Table, notes: [Note]) -> Bool {
   every note in notes {
-    not looks_blank(note.text) and every cell in note.cells { table.has_cell(cell) }
+    not is_unseen(note.text) and every cell in note.cells { table.has_cell(cell) }
   }
 }
 

@@ -32,7 +32,7 @@ pub fn annotate(
   }
 
   claim if succeeds {
-    every page in result { has_no_exponent(page) }
+    every page in result { has_no_exponent(table, page) }
   }
 
   claim if succeeds { keep_their_markers(result) }
@@ -60,7 +60,7 @@ pub fn annotate(
     shown_notes_are_lifted(table, notes, marked, page)
   }
 
-  prove every page in pages { has_no_exponent(page) } by {
+  prove every page in pages { has_no_exponent(table, page) } by {
     shown_notes_are_safe(table, notes, marked, page)
   }
 

@@ -72,7 +72,7 @@ spec fn Table.text_at(self, place: Place) -> Str {
 
 // Whether the place is a title or a heading that isn't blank.
 spec fn Table.is_labeled(self, place: Place) -> Bool {
-  place is not :cell(_) and @has_place(place) and not looks_blank(@text_at(place))
+  place is not :cell(_) and @has_place(place) and not is_unseen(@text_at(place))
 }
 
 spec fn Place.is_inside(self, wide: Place) -> Bool {
@@ -124,9 +124,17 @@ pub fn Table.all_cells(self) -> List<Cell> {
 
 // Whether a reader would see nothing of this text.
 fn looks_blank(text: Str) -> Bool {
+  claim result == is_unseen(text)
+
   for char in text.chars {
+    invariant is_unseen(text) == is_unseen(_rest)
+
     if not char.is_space() and not unicode.is_default_ignorable(char) { return false }
   }
 
   true
+}
+
+spec fn is_unseen(text: Str) -> Bool {
+  every char in text.chars.remaining() { char.is_space() or unicode.is_default_ignorable(char) }
 }

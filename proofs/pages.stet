@@ -82,5 +82,5 @@ proof fn shown_notes_are_safe(table: Table, notes: [Note], marked: [MarkedNote],
   require are_marked(table, notes, marked)
     and shows_notes(page, marked)
     and is_cut_from(table, page)
-  claim has_no_exponent(page)
+  claim has_no_exponent(table, page)
 }
