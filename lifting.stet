@@ -15,6 +15,7 @@ fn lift(table: Table, cells: Set<Cell>) -> Set<Place> {
 
   claim every place in result { table.has_place(place) }
   claim is_lifted(table, result)
+  claim every place: Place { result.has(place) == is_chosen(table, cells, place) }
 
   if not cells.is_empty() and has_every_row(table, cells) and not looks_blank(table.title) {
     return Set.of([Place.title])
@@ -27,11 +28,21 @@ fn lift(table: Table, cells: Set<Cell>) -> Set<Place> {
 fn places_within(cells: Set<Cell>, columns: Set<Int>, rows: Set<Int>) -> Set<Place> {
   claim every cell in cells { covers(result, cell) }
   claim every place in result { is_within(place, cells, columns, rows) }
+  claim every place: Place {
+    result.has(place) == any cell in cells { place == place_for(cell, columns, rows) }
+  }
 
   var places = Set<Place>()
   for cell in cells {
     invariant every place in places { is_within(place, cells, columns, rows) }
     invariant every done in cells { _rest.has(done) or covers(places, done) }
+    invariant every done in cells {
+      _rest.has(done) or places.has(place_for(done, columns, rows))
+    }
+
+    invariant every place in places {
+      any done in cells { place == place_for(done, columns, rows) }
+    }
 
     if columns.has(cell.column) {
       places.add(:column(cell.column))
@@ -143,6 +154,21 @@ spec fn is_within(place: Place, cells: Set<Cell>, columns: Set<Int>, rows: Set<I
     :row(row) => rows.has(row)
     :cell(cell) => cells.has(cell) and not columns.has(cell.column) and not rows.has(cell.row)
   }
+}
+
+spec fn place_for(cell: Cell, columns: Set<Int>, rows: Set<Int>) -> Place {
+  if columns.has(cell.column) { return :column(cell.column) }
+  if rows.has(cell.row) { :row(cell.row) } else { :cell(cell) }
+}
+
+spec fn is_chosen(table: Table, cells: Set<Cell>, place: Place) -> Bool {
+  any cell in cells { place == widest_carrier(table, cells, cell) }
+}
+
+spec fn widest_carrier(table: Table, cells: Set<Cell>, cell: Cell) -> Place {
+  if can_carry(table, cells, :title) { return :title }
+  if can_carry(table, cells, :column(cell.column)) { return :column(cell.column) }
+  if can_carry(table, cells, :row(cell.row)) { :row(cell.row) } else { :cell(cell) }
 }
 
 spec fn covers(places: Set<Place>, cell: Cell) -> Bool {

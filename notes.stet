@@ -141,7 +141,9 @@ spec fn is_merged(table: Table, notes: [Note], merged: Map<Text, Set<Cell>>) -> 
 spec fn is_placed(table: Table, notes: [Note], text: Str, places: Set<Place>) -> Bool {
   (every cell: Cell {
     if table.has_cell(cell) { covers(places, cell) == is_attached(notes, text, cell) }
-  }) and is_lifted(table, places)
+  })
+    and is_lifted(table, places)
+    and every place: Place { places.has(place) == belongs_at(table, notes, text, place) }
 }
 
 spec fn is_safe(table: Table, style: Style, places: Set<Place>) -> Bool {

@@ -32,6 +32,46 @@ spec fn lifts_fully(table: Table, notes: [Note], page: Page) -> Bool {
   }
 }
 
+// A marker on the title or a heading is true of all the cells under it, even those on other pages.
+// That title or heading isn't blank, so it's drawn, and says what the marker applies to.
+spec fn has_honest_headings(table: Table, notes: [Note], page: Page) -> Bool {
+  every footnote in page.footnotes {
+    every wide: Place {
+      if wide is not :cell(_) and page.has_marker(wide, footnote.marker) {
+        table.is_labeled(wide) and is_attached_throughout(table, notes, footnote.text, wide)
+      }
+    }
+  }
+}
+
+// Where a note is marked doesn't depend on the page breaks.
+spec fn marks_where_they_belong(table: Table, notes: [Note], page: Page) -> Bool {
+  every note in notes {
+    every place: Place {
+      page.has_note(place, note.text)
+        == (page.shows(place) and belongs_at(table, notes, note.text, place))
+    }
+  }
+}
+
+spec fn belongs_at(table: Table, notes: [Note], text: Str, place: Place) -> Bool {
+  any cell: Cell {
+    table.has_cell(cell)
+      and is_attached(notes, text, cell)
+      and place == widest_place(table, notes, text, cell)
+  }
+}
+
+spec fn widest_place(table: Table, notes: [Note], text: Str, cell: Cell) -> Place {
+  if suits(table, notes, text, :title) { return :title }
+  if suits(table, notes, text, :column(cell.column)) { return :column(cell.column) }
+  if suits(table, notes, text, :row(cell.row)) { :row(cell.row) } else { :cell(cell) }
+}
+
+spec fn suits(table: Table, notes: [Note], text: Str, wide: Place) -> Bool {
+  table.is_labeled(wide) and is_attached_throughout(table, notes, text, wide)
+}
+
 spec fn explains_its_markers(page: Page) -> Bool {
   every marker: Marker {
     (any footnote in page.footnotes { footnote.marker == marker })
@@ -114,6 +154,12 @@ spec fn Page.applies(self, marker: Marker, cell: Cell) -> Bool {
     or @has_marker(:column(cell.column), marker)
     or @has_marker(:row(cell.row), marker)
     or @has_marker(:cell(cell), marker)
+}
+
+spec fn Page.has_note(self, place: Place, text: Str) -> Bool {
+  any footnote in @footnotes {
+    footnote.text == text and @has_marker(place, footnote.marker)
+  }
 }
 
 spec fn Page.has_marker(self, place: Place, marker: Marker) -> Bool {

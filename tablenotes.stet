@@ -28,6 +28,14 @@ pub fn annotate(
   }
 
   claim if succeeds {
+    every page in result { has_honest_headings(table, notes, page) }
+  }
+
+  claim if succeeds {
+    every page in result { marks_where_they_belong(table, notes, page) }
+  }
+
+  claim if succeeds {
     every page in result { explains_its_markers(page) }
   }
 
@@ -58,6 +66,14 @@ pub fn annotate(
 
   prove every page in pages { lifts_fully(table, notes, page) } by {
     shown_notes_are_lifted(table, notes, marked, page)
+  }
+
+  prove every page in pages { has_honest_headings(table, notes, page) } by {
+    shown_headings_are_honest(table, notes, marked, page)
+  }
+
+  prove every page in pages { marks_where_they_belong(table, notes, page) } by {
+    shown_notes_belong(table, notes, marked, page)
   }
 
   prove every page in pages { has_no_exponent(table, page) } by {

@@ -78,6 +78,18 @@ proof fn shown_notes_are_lifted(table: Table, notes: [Note], marked: [MarkedNote
   claim lifts_fully(table, notes, page)
 }
 
+proof fn shown_headings_are_honest(table: Table, notes: [Note], marked: [MarkedNote], page: Page) {
+  require are_marked(table, notes, marked) and shows_notes(page, marked)
+  claim has_honest_headings(table, notes, page)
+}
+
+proof fn shown_notes_belong(table: Table, notes: [Note], marked: [MarkedNote], page: Page) {
+  require are_marked(table, notes, marked)
+    and shows_notes(page, marked)
+    and explains_its_markers(page)
+  claim marks_where_they_belong(table, notes, page)
+}
+
 proof fn shown_notes_are_safe(table: Table, notes: [Note], marked: [MarkedNote], page: Page) {
   require are_marked(table, notes, marked)
     and shows_notes(page, marked)
