@@ -28,12 +28,7 @@ pub fn Marked.to_html(self) -> Html {
 
 fn Page.table_html(self) -> Html {
   has_row_headings = @has_row_headings()
-  caption: Html = if looks_blank(@title.text) {
-    ""
-  } else {
-    "<caption>{@title.to_html()}</caption>\n"
-  }
-
+  caption: Html = if @has_title() { "<caption>{@title.to_html()}</caption>\n" } else { "" }
   head: Html = if @has_column_headings() { @head_html(has_row_headings) } else { "" }
   rows = @rows.map(row => @row_html(row, has_row_headings))
   "<table>\n{caption}{head}<tbody>\n{rows}</tbody>\n</table>\n"

@@ -21,7 +21,10 @@ pub data Marked { text: Text, markers: List<Marker> }
 
 pub data Footnote { marker: Marker, text: Text }
 
-// Headings that are all blank carry no markers, so they're left out when a page is drawn.
+// A blank title, or headings that are all blank, carry no markers, so they're left out when a page
+// is drawn.
+fn Page.has_title(self) -> Bool { not looks_blank(@title.text) }
+
 fn Page.has_row_headings(self) -> Bool {
   not looks_blank(@corner) or @rows.any(row => not looks_blank(row.heading.text))
 }

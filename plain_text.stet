@@ -30,7 +30,7 @@ fn Page.table_text(self) -> Text {
     columns.push(draw_column(heading, @rows.map(row => row.cells[column]), @alignments[column]))
   }
 
-  var text: Text = if looks_blank(@title.text) { "" } else { "{@title.to_text()}\n" }
+  var text: Text = if @has_title() { "{@title.to_text()}\n" } else { "" }
   first_line = if @has_column_headings() { 0 } else { heading_lines }
   for line in first_line..heading_lines + @rows.size {
     text.add("{columns.map(column => column[line]).join("  ").trim_end()}\n")

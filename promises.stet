@@ -44,6 +44,14 @@ spec fn has_honest_headings(table: Table, notes: [Note], page: Page) -> Bool {
   }
 }
 
+// This asks the code that decides which headings are drawn, since that's what is being judged.
+spec fn leaves_out_no_marker(page: Page) -> Bool {
+  (page.has_row_headings() or every row in page.rows { row.heading.markers.is_empty() })
+    and (page.has_column_headings()
+      or every heading in page.headings { heading.markers.is_empty() })
+    and (page.has_title() or page.title.markers.is_empty())
+}
+
 // Where a note is marked doesn't depend on the page breaks.
 spec fn marks_where_they_belong(table: Table, notes: [Note], page: Page) -> Bool {
   every note in notes {

@@ -32,6 +32,10 @@ pub fn annotate(
   }
 
   claim if succeeds {
+    every page in result { leaves_out_no_marker(page) }
+  }
+
+  claim if succeeds {
     every page in result { marks_where_they_belong(table, notes, page) }
   }
 
@@ -70,6 +74,10 @@ pub fn annotate(
 
   prove every page in pages { has_honest_headings(table, notes, page) } by {
     shown_headings_are_honest(table, notes, marked, page)
+  }
+
+  prove every page in pages { leaves_out_no_marker(page) } by {
+    marked_headings_are_drawn(table, notes, page)
   }
 
   prove every page in pages { marks_where_they_belong(table, notes, page) } by {

@@ -83,6 +83,28 @@ proof fn shown_headings_are_honest(table: Table, notes: [Note], marked: [MarkedN
   claim has_honest_headings(table, notes, page)
 }
 
+proof fn marked_headings_are_drawn(table: Table, notes: [Note], page: Page) {
+  require has_honest_headings(table, notes, page)
+    and explains_its_markers(page)
+    and is_cut_from(table, page)
+    and 0 <= page.first_row <= table.rows.size - page.rows.size
+  claim leaves_out_no_marker(page)
+
+  prove page.at(:title) == page.title
+  prove if page.title.markers.first() is some(marker) { page.has_marker(:title, marker) }
+  prove every column, heading in page.headings {
+    if heading.markers.first() is some(marker) {
+      page.has_marker(:column(column), marker) and not is_unseen(heading.text)
+    }
+  }
+
+  prove every at, row in page.rows {
+    if row.heading.markers.first() is some(marker) {
+      page.has_marker(:row(page.first_row + at), marker) and not is_unseen(row.heading.text)
+    }
+  }
+}
+
 proof fn shown_notes_belong(table: Table, notes: [Note], marked: [MarkedNote], page: Page) {
   require are_marked(table, notes, marked)
     and shows_notes(page, marked)
