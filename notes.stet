@@ -13,6 +13,7 @@ data MarkedNote { text: Text, places: Set<Place>, marker: Marker }
 fn mark_notes(table: Table, notes: [Note], styles: [Style]) -> List<MarkedNote> {
   claim if styles.any(style => style != :numbers) { succeeds == notes_fit(table, notes) }
   claim if succeeds { are_marked(table, notes, result) }
+  claim if succeeds { follow_reading_order(result) }
 
   assign_markers(table, in_reading_order(lift_notes(table, notes)), styles)
 }
@@ -65,17 +66,40 @@ fn cells_by_text(table: Table, notes: [Note]) -> Map<Text, Set<Cell>> {
 
 // The sort is stable, so notes that start at the same place stay in the caller's order.
 fn in_reading_order(notes: [LiftedNote]) -> List<LiftedNote> {
+  proved require every note in notes {
+    every place in note.places { place.is_possible() }
+  }
+
   claim every note in result { notes.has(note) }
   claim every note in notes { result.has(note) }
   claim if have_different_texts(notes) { have_different_texts(result) }
+  claim every j in 0..result.size {
+    every i in 0..j { starts_no_later(result[i].places, result[j].places) }
+  }
 
   // Each note's first place is found beforehand, so that the sort doesn't search for it again.
   starts = notes.map(note => first_position(note.places))
   order = List.filled_by(notes.size, index => index).sorted_by(index => starts[index])
+  prove every j in 0..order.size {
+    every i in 0..j {
+      starts_no_later(notes[order[i]].places, notes[order[j]].places)
+    }
+  } by {
+    prove starts[order[i]] <= starts[order[j]]
+    starts_compare(
+      notes[order[i]].places,
+      starts[order[i]],
+      notes[order[j]].places,
+      starts[order[j]],
+    )
+  }
+
   order.map(index => notes[index])
 }
 
 fn first_position(places: Set<Place>) -> (Int, Int) {
+  claim starts_at(places, result)
+
   places.map(place => place.reading_position()).min() else panic("a note has at least one place")
 }
 
@@ -93,6 +117,7 @@ fn assign_markers(table: Table, notes: [LiftedNote], styles: [Style]) -> List<Ma
   }
 
   claim if succeeds { have_different_markers(result) }
+  claim if succeeds { count_up(result) }
 
   var marked = List<MarkedNote>(), counts = Map<Style, Size>()
   for index, note in notes {
@@ -100,6 +125,11 @@ fn assign_markers(table: Table, notes: [LiftedNote], styles: [Style]) -> List<Ma
 
     invariant every done in marked {
       done.marker.ordinal <= (counts.get(done.marker.style) else 0)
+    }
+
+    invariant count_up(marked)
+    invariant every style, count in counts {
+      any done in marked { done.marker.style == style and done.marker.ordinal == count }
     }
 
     style = choose_style(table, note, styles)
@@ -143,6 +173,7 @@ spec fn is_placed(table: Table, notes: [Note], text: Str, places: Set<Place>) ->
     if table.has_cell(cell) { covers(places, cell) == is_attached(notes, text, cell) }
   })
     and is_lifted(table, places)
+    and (every place in places { table.has_place(place) })
     and every place: Place { places.has(place) == belongs_at(table, notes, text, place) }
 }
 
@@ -161,6 +192,32 @@ spec fn have_different_texts(notes: [LiftedNote]) -> Bool {
 spec fn have_different_markers(notes: [MarkedNote]) -> Bool {
   every i in 0..notes.size {
     every j in 0..i { notes[i].marker != notes[j].marker }
+  }
+}
+
+spec fn starts_at(places: Set<Place>, start: (Int, Int)) -> Bool {
+  (any place in places { place.reading_position() == start })
+    and every place in places { start <= place.reading_position() }
+}
+
+// Whether some place of the first note is read no later than every place of the second.
+spec fn starts_no_later(first: Set<Place>, second: Set<Place>) -> Bool {
+  any start in first {
+    every place in second { not place.is_read_before(start) }
+  }
+}
+
+spec fn count_up(notes: [MarkedNote]) -> Bool {
+  every j, note in notes {
+    note.marker.ordinal == 1 or any i in 0..j { note.marker.is_next_after(notes[i].marker) }
+  }
+}
+
+spec fn follow_reading_order(notes: [MarkedNote]) -> Bool {
+  every note in notes {
+    note.marker.ordinal == 1 or any previous in notes {
+      note.marker.is_next_after(previous.marker) and starts_no_later(previous.places, note.places)
+    }
   }
 }
 

@@ -109,6 +109,48 @@ spec fn keep_their_markers(pages: [Page]) -> Bool {
   }
 }
 
+// A reader never meets a style's third marker before its second, so none is skipped either.
+spec fn are_in_reading_order(pages: [Page]) -> Bool {
+  every page in pages {
+    every place: Place {
+      every marker: Marker {
+        if page.has_marker(place, marker) and marker.ordinal > 1 {
+          is_preceded(pages, place, marker)
+        }
+      }
+    }
+  }
+}
+
+// Whether the marker before this one, in its style, is at this place or an earlier one.
+spec fn is_preceded(pages: [Page], place: Place, marker: Marker) -> Bool {
+  any page in pages {
+    any earlier: Place {
+      not place.is_read_before(earlier) and any previous: Marker {
+        page.has_marker(earlier, previous) and marker.is_next_after(previous)
+      }
+    }
+  }
+}
+
+spec fn Marker.is_next_after(self, previous: Marker) -> Bool {
+  @style == previous.style and @ordinal == previous.ordinal + 1
+}
+
+spec fn Place.is_read_before(self, other: Place) -> Bool {
+  match (self, other) {
+    (_, :title) => false
+    (:title, _) => true
+    (:column(a), :column(b)) => a < b
+    (_, :column(_)) => false
+    (:column(_), _) => true
+    (:row(a), :row(b)) => a < b
+    (:row(a), :cell(b)) => a <= b.row
+    (:cell(a), :row(b)) => a.row < b
+    (:cell(a), :cell(b)) => a.row < b.row or (a.row == b.row and a.column < b.column)
+  }
+}
+
 // Each page starts where the last one ended, and together they have all of the table's rows.
 spec fn hold_the_table(table: Table, pages: [Page]) -> Bool {
   pages.size > 0

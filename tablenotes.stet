@@ -7,7 +7,7 @@ import markup
 import unicode
 
 part tables, notes, refusals, lifting, exponents, markers, pages, plain_text, html_output
-part promises, proofs/pages
+part promises, proofs/pages, proofs/reading_order
 
 // Marks the table with its notes, and returns its pages, of which there's at least one.
 //
@@ -48,6 +48,7 @@ pub fn annotate(
   }
 
   claim if succeeds { keep_their_markers(result) }
+  claim if succeeds { are_in_reading_order(result) }
   claim if succeeds {
     hold_the_table(table, result) and break_at(table, page_breaks, result)
   }
@@ -88,5 +89,6 @@ pub fn annotate(
     shown_notes_are_safe(table, notes, marked, page)
   }
 
+  proof shown_notes_are_in_order(table, notes, marked, pages)
   pages
 }

@@ -59,6 +59,15 @@ spec fn Table.has_place(self, place: Place) -> Bool {
   }
 }
 
+// Whether some table has this place.
+spec fn Place.is_possible(self) -> Bool {
+  match self {
+    :title => true
+    :column(index) | :row(index) => index >= 0
+    :cell(cell) => cell.row >= 0 and cell.column >= 0
+  }
+}
+
 spec fn Table.text_at(self, place: Place) -> Str {
   match place {
     :title => @title
