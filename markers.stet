@@ -14,6 +14,8 @@ const symbols: List<Text> = ["*", "†", "‡", "§", "‖", "¶"]
 
 pub Marker is Shown {
   fn text(self) -> Text {
+    claim result == @spelling()
+
     match @style {
       :numbers => "{@ordinal}"
       :letters => spell_in_letters(@ordinal)
@@ -23,12 +25,63 @@ pub Marker is Shown {
 }
 
 fn spell_in_letters(ordinal: Ordinal) -> Text {
+  claim result == in_letters(ordinal)
+
   var letters = "", left: Int = ordinal
   while left > 0 {
+    invariant left >= 0 and in_letters(ordinal) == in_letters(left) + letters
+
     left -= 1
     letters = "{Char('a' + u8(left % 26))}{letters}"
     left /= 26
   }
 
   letters
+}
+
+// A reader can tell any two markers apart.
+pub proof fn markers_are_spelled_differently(a: Marker, b: Marker) {
+  claim (a.text() == b.text()) == (a == b)
+
+  spellings_differ(a, b)
+}
+
+// Letters and symbols can't be taken for an exponent, and no marker for a list of two.
+pub proof fn only_numbers_have_digits(marker: Marker) {
+  claim marker.text().size > 0
+  claim every byte in marker.text().bytes {
+    ('0' <= byte <= '9') == (marker.style == :numbers) and byte != ','
+  }
+
+  spelling_fits_style(marker)
+}
+
+spec fn Marker.spelling(self) -> [u8] {
+  match @style {
+    :numbers => signed_decimal(@ordinal)
+    :letters => in_letters(@ordinal)
+    :symbols => symbol((@ordinal - 1) % 6).repeat((@ordinal - 1) / 6 + 1)
+  }
+}
+
+spec fn in_letters(ordinal: Int) -> [u8] {
+  claim every byte in result { 'a' <= byte <= 'z' }
+  claim (result.size == 0) == (ordinal <= 0)
+
+  if ordinal <= 0 {
+    []
+  } else {
+    in_letters((ordinal - 1) / 26) + ['a' + u8((ordinal - 1) % 26)]
+  }
+}
+
+spec fn symbol(index: Int) -> Str {
+  match index {
+    0 => "*"
+    1 => "†"
+    2 => "‡"
+    3 => "§"
+    4 => "‖"
+    else => "¶"
+  }
 }

@@ -7,7 +7,7 @@ import markup
 import unicode
 
 part tables, notes, refusals, lifting, exponents, markers, pages, plain_text, html_output
-part promises, proofs/pages, proofs/reading_order
+part promises, proofs/pages, proofs/reading_order, proofs/markers
 
 // Marks the table with its notes, and returns its pages, of which there's at least one.
 //
