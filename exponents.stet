@@ -8,7 +8,6 @@ const longest_unit = 2
 // Whether a marker at this place would come after a number.
 fn Table.follows_number(self, place: Place) -> Bool {
   claim if @has_place(place) { result == @is_after_number(place) }
-  claim if @is_after_number(place) { result }
   claim if ends_in_digit(@text_at(place)) { result }
 
   match place {

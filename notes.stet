@@ -12,10 +12,29 @@ data MarkedNote { text: Text, places: Set<Place>, marker: Marker }
 // Returns the notes that are on at least one cell, in reading order.
 fn mark_notes(table: Table, notes: [Note], styles: [Style]) -> List<MarkedNote> {
   claim if styles.any(style => style != :numbers) { succeeds == notes_fit(table, notes) }
+  claim succeeds == (notes_fit(table, notes) and all_have_styles(table, notes, styles))
   claim if succeeds { are_marked(table, notes, result) }
+  claim if succeeds {
+    every note in result {
+      best_style(styles, is_ever_after_number(table, notes, note.text)) == note.marker.style
+    }
+  }
+
   claim if succeeds { follow_reading_order(result) }
 
-  assign_markers(table, in_reading_order(lift_notes(table, notes)), styles)
+  lifted = in_reading_order(lift_notes(table, notes))
+  prove every note in lifted {
+    has_hazard(table, note.places) == is_ever_after_number(table, notes, note.text)
+  } by {
+    hazards_agree(table, notes, note.text, note.places)
+  }
+
+  marked = assign_markers(table, lifted, styles)
+  prove every i, note in marked { is_placed(table, notes, note.text, note.places) } by {
+    prove is_placed(table, notes, lifted[i].text, lifted[i].places)
+  }
+
+  marked
 }
 
 fn lift_notes(table: Table, notes: [Note]) -> List<LiftedNote> {
@@ -30,6 +49,10 @@ fn lift_notes(table: Table, notes: [Note]) -> List<LiftedNote> {
     }
   }
 
+  claim if succeeds {
+    every other in result { is_used(notes, other.text) }
+  }
+
   claim if succeeds { have_different_texts(result) }
 
   merged = cells_by_text(table, notes)
@@ -39,7 +62,11 @@ fn lift_notes(table: Table, notes: [Note]) -> List<LiftedNote> {
       is_placed(table, notes, note.text, note.places) and not _rest.has(note.text)
     }
 
-    lifted.push(LiftedNote { text, places: lift(table, cells) })
+    places = lift(table, cells)
+
+    // The proof is found without this step, but takes most of a minute.
+    proof chosen_places_belong(table, notes, text, cells, places)
+    lifted.push(LiftedNote { text, places })
   }
 
   lifted
@@ -48,10 +75,14 @@ fn lift_notes(table: Table, notes: [Note]) -> List<LiftedNote> {
 fn cells_by_text(table: Table, notes: [Note]) -> Map<Text, Set<Cell>> {
   claim succeeds == notes_fit(table, notes)
   claim if succeeds { is_merged(table, notes, result) }
+  claim if succeeds {
+    every text, _ in result { is_used(notes, text) }
+  }
 
   var merged = Map<Text, Set<Cell>>()
   for index, note in notes {
     invariant is_merged(table, notes[..index], merged)
+    invariant every text, _ in merged { is_used(notes, text) }
 
     if looks_blank(note.text) { fail Refusal.blank_note(index) }
     if note.cells.first_where(cell => table.is_outside(cell)) is some(cell) {
@@ -105,6 +136,20 @@ fn first_position(places: Set<Place>) -> (Int, Int) {
 
 // Each style has its own count, so that none of them has gaps.
 fn assign_markers(table: Table, notes: [LiftedNote], styles: [Style]) -> List<MarkedNote> {
+  proved require every note in notes {
+    every place in note.places { table.has_place(place) }
+  }
+
+  claim succeeds == every note in notes {
+    best_style(styles, has_hazard(table, note.places)) is not none
+  }
+
+  claim if succeeds {
+    every note in result {
+      best_style(styles, has_hazard(table, note.places)) == note.marker.style
+    }
+  }
+
   claim if styles.any(style => style != :numbers) { succeeds }
   claim if succeeds {
     result.size == notes.size and every i, note in result {
@@ -147,6 +192,11 @@ fn assign_markers(table: Table, notes: [LiftedNote], styles: [Style]) -> List<Ma
 
 // A note has one marker, so a single place that follows a number rules numbers out for all of them.
 fn choose_style(table: Table, note: LiftedNote, styles: [Style]) -> Style {
+  proved require every place in note.places { table.has_place(place) }
+
+  spec best = best_style(styles, has_hazard(table, note.places))
+
+  claim if succeeds { best == result } else { best is none }
   claim if styles.any(style => style != :numbers) { succeeds }
   claim if succeeds { is_safe(table, result, note.places) }
 
@@ -169,18 +219,32 @@ spec fn is_merged(table: Table, notes: [Note], merged: Map<Text, Set<Cell>>) -> 
 }
 
 spec fn is_placed(table: Table, notes: [Note], text: Str, places: Set<Place>) -> Bool {
+  opaque
   (every cell: Cell {
     if table.has_cell(cell) { covers(places, cell) == is_attached(notes, text, cell) }
   })
     and is_lifted(table, places)
     and (every place in places { table.has_place(place) })
-    and every place: Place { places.has(place) == belongs_at(table, notes, text, place) }
+    and are_where_it_belongs(table, notes, text, places)
+}
+
+spec fn are_where_it_belongs(table: Table, notes: [Note], text: Str, places: Set<Place>) -> Bool {
+  opaque
+  every place: Place { places.has(place) == belongs_at(table, notes, text, place) }
 }
 
 spec fn is_safe(table: Table, style: Style, places: Set<Place>) -> Bool {
   style != :numbers or every place in places {
     not ends_in_digit(table.text_at(place)) and not table.is_after_number(place)
   }
+}
+
+spec fn has_hazard(table: Table, places: Set<Place>) -> Bool {
+  any place in places { table.is_after_number(place) }
+}
+
+spec fn is_used(notes: [Note], text: Str) -> Bool {
+  any note in notes { note.text == text and not note.cells.is_empty() }
 }
 
 spec fn have_different_texts(notes: [LiftedNote]) -> Bool {

@@ -99,6 +99,29 @@ spec fn has_no_exponent(table: Table, page: Page) -> Bool {
   }
 }
 
+spec fn has_best_styles(table: Table, notes: [Note], styles: [Style], page: Page) -> Bool {
+  every footnote in page.footnotes {
+    best_style(styles, is_ever_after_number(table, notes, footnote.text)) == footnote.marker.style
+  }
+}
+
+spec fn all_have_styles(table: Table, notes: [Note], styles: [Style]) -> Bool {
+  every note in notes {
+    note.cells.is_empty()
+      or best_style(styles, is_ever_after_number(table, notes, note.text)) is not none
+  }
+}
+
+spec fn best_style(styles: [Style], is_after_number: Bool) -> Style? {
+  if is_after_number { styles.first_where(style => style != :numbers) } else { styles.first() }
+}
+
+spec fn is_ever_after_number(table: Table, notes: [Note], text: Str) -> Bool {
+  any place: Place {
+    belongs_at(table, notes, text, place) and table.is_after_number(place)
+  }
+}
+
 spec fn keep_their_markers(pages: [Page]) -> Bool {
   every one in pages {
     every other in pages {

@@ -47,11 +47,18 @@ pub fn annotate(
     every page in result { has_no_exponent(table, page) }
   }
 
+  claim if succeeds {
+    every page in result { has_best_styles(table, notes, styles, page) }
+  }
+
   claim if succeeds { keep_their_markers(result) }
   claim if succeeds { are_in_reading_order(result) }
   claim if succeeds {
     hold_the_table(table, result) and break_at(table, page_breaks, result)
   }
+
+  claim succeeds
+    == (is_well_formed(table, notes, page_breaks) and all_have_styles(table, notes, styles))
 
   // Given a style besides numbers, it refuses just the input that's malformed.
   claim if styles.any(style => style != :numbers) {

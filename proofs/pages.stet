@@ -65,6 +65,34 @@ spec fn shows_notes(page: Page, notes: [MarkedNote]) -> Bool {
     }
 }
 
+proof fn chosen_places_belong(
+  table: Table,
+  notes: [Note],
+  text: Str,
+  cells: Set<Cell>,
+  places: Set<Place>,
+) {
+  require every cell: Cell { cells.has(cell) == is_attached(notes, text, cell) }
+  require every cell in cells { table.has_cell(cell) }
+  require every place: Place { places.has(place) == is_chosen(table, cells, place) }
+  claim are_where_it_belongs(table, notes, text, places)
+
+  prove every wide: Place {
+    can_carry(table, cells, wide) == suits(table, notes, text, wide)
+  }
+
+  prove every cell: Cell {
+    widest_carrier(table, cells, cell) == widest_place(table, notes, text, cell)
+  }
+}
+
+proof fn hazards_agree(table: Table, notes: [Note], text: Str, places: Set<Place>) {
+  require are_where_it_belongs(table, notes, text, places)
+  claim has_hazard(table, places) == is_ever_after_number(table, notes, text)
+
+  unfold are_where_it_belongs(table, notes, text, places)
+}
+
 proof fn shown_notes_cover(table: Table, notes: [Note], marked: [MarkedNote], page: Page) {
   require are_marked(table, notes, marked)
     and shows_notes(page, marked)
