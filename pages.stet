@@ -64,7 +64,8 @@ fn cut_into_pages(table: Table, notes: [MarkedNote], bounds: [Int]) -> List<Page
     and have_different_markers(notes)
     and are_bounds(bounds, table.rows.size)
 
-  claim hold_the_table(table, result)
+  claim hold_the_table(table, result) and waste_no_page(table, result)
+  claim every page in result { lists_markers_once(page) }
   claim result.size == bounds.size - 1 and every at, page in result { page.first_row == bounds[at] }
   claim every page in result {
     shows_notes(page, notes) and explains_its_markers(page) and is_cut_from(table, page)
@@ -82,6 +83,8 @@ fn cut_into_pages(table: Table, notes: [MarkedNote], bounds: [Int]) -> List<Page
       shows_notes(page, notes) and explains_its_markers(page) and is_cut_from(table, page)
     }
 
+    invariant every page in pages { lists_markers_once(page) }
+
     page = index.page(table, bounds[at], bounds[at + 1])
     pages.push(page)
   }
@@ -95,11 +98,12 @@ type NoteIndex { markers_at: Map<Place, List<Marker>>, texts: Map<Marker, Text> 
 fn NoteIndex.of(notes: [MarkedNote]) -> NoteIndex {
   proved require have_different_markers(notes)
 
-  claim result.indexes(notes)
+  claim result.indexes(notes) and has_no_repeats(result.markers_at)
 
   var markers_at = Map<Place, List<Marker>>(), texts = Map<Marker, Text>()
   for at, note in notes {
     invariant lists_places(markers_at, notes[..at]) and lists_texts(texts, notes[..at])
+    invariant has_no_repeats(markers_at)
 
     texts[note.marker] = note.text
     add_marker(edit markers_at, note.marker, note.places)
@@ -109,6 +113,10 @@ fn NoteIndex.of(notes: [MarkedNote]) -> NoteIndex {
 }
 
 fn add_marker(edit markers_at: Map<Place, List<Marker>>, marker: Marker, places: Set<Place>) {
+  proved require has_no_repeats(markers_at)
+    and every place in places { not is_listed(markers_at, place, marker) }
+
+  claim has_no_repeats(markers_at)
   claim every place: Place {
     every other: Marker {
       is_listed(markers_at, place, other)
@@ -117,6 +125,7 @@ fn add_marker(edit markers_at: Map<Place, List<Marker>>, marker: Marker, places:
   }
 
   for place in places {
+    invariant has_no_repeats(markers_at)
     invariant every done: Place {
       every other: Marker {
         is_listed(markers_at, done, other)
@@ -137,6 +146,7 @@ fn NoteIndex.page(self, table: Table, start: Int, end: Int) -> Page {
   claim is_cut_from(table, result)
   claim @marks(result)
   claim explains_its_markers(result)
+  claim if has_no_repeats(@markers_at) { lists_markers_once(result) }
   claim every footnote in result.footnotes { @texts.get(footnote.marker) == footnote.text }
 
   title = @marked(:title, table.title)
@@ -198,6 +208,7 @@ fn markers_in(title: Marked, headings: [Marked], rows: [MarkedRow]) -> Set<Marke
 // Keeps each style together, as in 1, 2, a, b, *, so that a reader can find a marker in a list.
 fn in_lookup_order(take markers: List<Marker>) -> List<Marker> {
   claim every marker: Marker { result.has(marker) == (old markers).has(marker) }
+  claim if are_distinct(old markers) { are_distinct(result) }
 
   markers.sorted_by(marker => (Int(marker.style), marker.ordinal))
 }

@@ -122,6 +122,19 @@ spec fn is_ever_after_number(table: Table, notes: [Note], text: Str) -> Bool {
   }
 }
 
+// No marker is at a place twice, or has two footnotes.
+spec fn lists_markers_once(page: Page) -> Bool {
+  are_distinct(page.footnotes.map(footnote => footnote.marker)) and every place: Place {
+    if page.at(place) is some(marked) { are_distinct(marked.markers) }
+  }
+}
+
+spec fn are_distinct(markers: [Marker]) -> Bool {
+  every j in 0..markers.size {
+    every i in 0..j { markers[i] != markers[j] }
+  }
+}
+
 spec fn keep_their_markers(pages: [Page]) -> Bool {
   every one in pages {
     every other in pages {
@@ -191,6 +204,14 @@ spec fn break_at(table: Table, page_breaks: [Int], pages: [Page]) -> Bool {
   }
 }
 
+spec fn waste_no_page(table: Table, pages: [Page]) -> Bool {
+  if table.rows.is_empty() {
+    pages.size == 1
+  } else {
+    every page in pages { page.rows.size > 0 }
+  }
+}
+
 spec fn is_well_formed(table: Table, notes: [Note], page_breaks: [Int]) -> Bool {
   table.is_even()
     and notes_fit(table, notes)
@@ -206,6 +227,7 @@ spec fn notes_fit(table: Table, notes: [Note]) -> Bool {
 spec fn is_cut_from(table: Table, page: Page) -> Bool {
   page.corner == table.corner
     and page.headings.size == table.columns.size
+    and page.alignments == table.columns.map(column => column.align)
     and (every row in page.rows { row.cells.size == table.columns.size })
     and every place: Place {
       if page.at(place) is some(marked) { marked.text == table.text_at(place) }

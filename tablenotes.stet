@@ -51,10 +51,16 @@ pub fn annotate(
     every page in result { has_best_styles(table, notes, styles, page) }
   }
 
+  claim if succeeds {
+    every page in result { lists_markers_once(page) }
+  }
+
   claim if succeeds { keep_their_markers(result) }
   claim if succeeds { are_in_reading_order(result) }
   claim if succeeds {
-    hold_the_table(table, result) and break_at(table, page_breaks, result)
+    hold_the_table(table, result)
+      and break_at(table, page_breaks, result)
+      and waste_no_page(table, result)
   }
 
   claim succeeds

@@ -7,7 +7,12 @@ spec fn are_bounds(bounds: [Int], row_count: Int) -> Bool {
     and bounds[0] == 0
     and bounds[bounds.size - 1] == row_count
     and (every bound in bounds { 0 <= bound <= row_count })
-    and every i in 1..bounds.size { bounds[i - 1] <= bounds[i] }
+    and (every i in 1..bounds.size { bounds[i - 1] <= bounds[i] })
+    and if row_count == 0 {
+      bounds.size == 2
+    } else {
+      every i in 1..bounds.size { bounds[i - 1] < bounds[i] }
+    }
 }
 
 spec fn is_listed(markers_at: Map<Place, List<Marker>>, place: Place, marker: Marker) -> Bool {
@@ -32,14 +37,20 @@ spec fn lists_texts(texts: Map<Marker, Text>, notes: [MarkedNote]) -> Bool {
   }
 }
 
+spec fn has_no_repeats(markers_at: Map<Place, List<Marker>>) -> Bool {
+  every _, markers in markers_at { are_distinct(markers) }
+}
+
 spec fn NoteIndex.indexes(self, notes: [MarkedNote]) -> Bool {
   lists_places(@markers_at, notes) and lists_texts(@texts, notes)
 }
 
 spec fn NoteIndex.is_marked(self, marked: Marked, place: Place, text: Str) -> Bool {
-  marked.text == text and every marker: Marker {
-    marked.markers.has(marker) == is_listed(@markers_at, place, marker)
-  }
+  marked.text == text
+    and (if has_no_repeats(@markers_at) { are_distinct(marked.markers) })
+    and every marker: Marker {
+      marked.markers.has(marker) == is_listed(@markers_at, place, marker)
+    }
 }
 
 spec fn NoteIndex.marks(self, page: Page) -> Bool {
