@@ -1,4 +1,4 @@
-import ./samples { at, note, wordy_table }
+import ./samples { at, note, refusal_of, wordy_table }
 
 fn legend(table: Table, notes: [Note], styles: [Style] = [:numbers, :letters]) -> Text {
   mark_notes(table, notes, styles).map(marked => "{marked.marker} {marked.text}").join(", ")
@@ -65,7 +65,7 @@ test "a note on no cells takes no marker" {
 test "a cell outside the table is refused" {
   outside = each(at(-1, 0), at(0, -1), at(2, 0), at(0, 3), at(Int.max_value(), Int.min_value()))
   notes = [note("x", [at(1, 2)]), note("y", [at(0, 0), outside])]
-  expect legend(wordy_table(2, 3), notes) fails :cell_outside_table(1, _)
+  expect refusal_of(wordy_table(2, 3), notes) == Refusal.cell_outside_table(1, outside)
 }
 
 test "a note needs a text and a style" {

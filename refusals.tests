@@ -5,4 +5,9 @@ test "a refusal says what to mend" {
     == "note 2 is on row 9, column 1, outside the table"
   expect Refusal.would_be_exponent("Revised.", :column(0)).text()
     == "the note \"Revised.\" needs letters or symbols, since a numeric marker on the heading of column 0 could be read as an exponent"
+  expect Refusal.uneven_row(3).text() == "row 3 doesn't have one cell for each column"
+  expect Refusal.break_outside_table(-1).text() == "the page break at row -1 is outside the table"
+  expect Refusal.blank_note(4).text() == "note 4 has no text"
+  expect Refusal.no_styles.text() == "no marker style is available"
+  expect Place.title.text() == "the title" and Place.row(5).text() == "the heading of row 5"
 }

@@ -1,5 +1,5 @@
 // Tables for the other tests.
-import ./tablenotes { Cell, Column, Note, Row, Table }
+import ./tablenotes { Cell, Column, Note, Refusal, Row, Table, annotate }
 
 pub fn at(row: Int, column: Int) -> Cell { Cell { row, column } }
 
@@ -12,4 +12,9 @@ pub fn wordy_table(rows: Size, columns: Size) -> Table {
     columns: List.filled(columns, Column { heading: "Feature" }),
     rows: List.filled(rows, Row { heading: "Plan", cells: List.filled(columns, Text("yes")) }),
   }
+}
+
+pub fn refusal_of(table: Table, notes: [Note], page_breaks: [Int] = []) -> Refusal? {
+  _ = annotate(table, notes, page_breaks) catch refusal { return refusal }
+  none
 }

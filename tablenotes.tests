@@ -1,4 +1,4 @@
-import ./samples { at, note, wordy_table }
+import ./samples { at, note, refusal_of, wordy_table }
 
 fn legend(page: Page) -> Text {
   page.footnotes.map(footnote => "{footnote.marker} {footnote.text}").join(", ")
@@ -51,7 +51,7 @@ test "a table with no rows has one page" {
 
 test "a page break outside the table is refused" {
   row = each(-1, 3, Int.min_value(), Int.max_value())
-  expect annotate(wordy_table(2, 2), [], [1, row]) fails :break_outside_table(_)
+  expect refusal_of(wordy_table(2, 2), [], [1, row]) == Refusal.break_outside_table(row)
 }
 
 test "a row with too few or too many cells is refused" {

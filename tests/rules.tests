@@ -112,6 +112,37 @@ fn expect_markers_in_order(pages: [Page], styles: [Style]) {
   }
 }
 
+// The notes that start at each place are numbered in the order that the caller first used them.
+fn expect_ties_in_callers_order(notes: [Note], pages: [Page]) {
+  var seen = Set<Marker>()
+  for page in pages {
+    for spot in spots(page) {
+      starting = spot.marked.markers.filter(marker => not seen.has(marker))
+      seen.extend(starting)
+      for style in Style.all {
+        positions = starting
+          .filter(marker => marker.style == style)
+          .filter_map(
+            marker => notes.find_where(
+              note => note.text == explanation(page, marker) and not note.cells.is_empty()
+            )
+          )
+        expect positions.is_sorted()
+      }
+    }
+  }
+}
+
+// Numbers come first, then letters, then symbols.
+fn expect_lookup_order(page: Page) {
+  for markers in spots(page).map(spot => spot.marked.markers)
+      + [page.footnotes.map(note => note.marker)] {
+    expect markers == [Style.numbers, :letters, :symbols].flat_map(
+      style => markers.filter(marker => marker.style == style).sorted_by(marker => marker.ordinal)
+    )
+  }
+}
+
 fn expect_same_table(table: Table, page_breaks: [Int], pages: [Page]) {
   var rows = List<Row>()
   for page in pages {
@@ -132,7 +163,9 @@ fn expect_every_rule(table: Table, notes: [Note], page_breaks: [Int], styles: [S
   pages = annotate(table, notes, page_breaks, styles)
   expect_same_table(table, page_breaks, pages)
   expect_markers_in_order(pages, styles)
+  expect_ties_in_callers_order(notes, pages)
   for page in pages {
+    expect_lookup_order(page)
     expect_exact_cover(table, notes, page)
     expect_widest(table, notes, page)
   }
@@ -144,6 +177,14 @@ test "the rules hold for random tables, notes, breaks and styles" (preferred: Li
   expect_every_rule(table, notes, random_breaks(table), preferred + [:letters])
 }
 
+fn is_marked_after_number(page: Page, text: Str, place: Place) -> Bool {
+  spots(page).any(
+    spot => spot.place == place
+      and numbers.has(spot.last_text)
+      and spot.marked.markers.any(marker => explanation(page, marker) == text)
+  )
+}
+
 test "numbers alone are refused only where a second style would have been used" (_run: u8) {
   table = random_table()
   notes = List.filled_by(Sim.below(3), _ => random_note(table))
@@ -152,6 +193,9 @@ test "numbers alone are refused only where a second style would have been used" 
     expect annotate(table, notes, [], [:numbers]) == pages
   } else {
     expect annotate(table, notes, [], [:numbers]) fails :would_be_exponent(_, _)
+    _ = annotate(table, notes, [], [:numbers]) catch :would_be_exponent(text, place) {
+      expect is_marked_after_number(pages[0], text, place)
+    }
   }
 }
 
