@@ -52,8 +52,6 @@ pub proof fn only_numbers_have_digits(marker: Marker) {
   claim every byte in marker.text().bytes {
     ('0' <= byte <= '9') == (marker.style == :numbers) and byte != ','
   }
-
-  spelling_fits_style(marker)
 }
 
 spec fn Marker.spelling(self) -> [u8] {

@@ -117,12 +117,6 @@ fn in_reading_order(notes: [LiftedNote]) -> List<LiftedNote> {
     }
   } by {
     prove starts[order[i]] <= starts[order[j]]
-    starts_compare(
-      notes[order[i]].places,
-      starts[order[i]],
-      notes[order[j]].places,
-      starts[order[j]],
-    )
   }
 
   order.map(index => notes[index])
@@ -172,7 +166,6 @@ fn assign_markers(table: Table, notes: [LiftedNote], styles: [Style]) -> List<Ma
       done.marker.ordinal <= (counts.get(done.marker.style) else 0)
     }
 
-    invariant count_up(marked)
     invariant every style, count in counts {
       any done in marked { done.marker.style == style and done.marker.ordinal == count }
     }

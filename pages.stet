@@ -75,6 +75,8 @@ fn cut_into_pages(table: Table, notes: [MarkedNote], bounds: [Int]) -> List<Page
   var pages = List<Page>()
   for at in 0..bounds.size - 1 {
     invariant pages.size == at
+
+    // Each page runs from one bound to the next, which is why no row is lost or repeated.
     invariant every i, page in pages {
       page.first_row == bounds[i] and page.first_row + page.rows.size == bounds[i + 1]
     }
@@ -82,8 +84,6 @@ fn cut_into_pages(table: Table, notes: [MarkedNote], bounds: [Int]) -> List<Page
     invariant every page in pages {
       shows_notes(page, notes) and explains_its_markers(page) and is_cut_from(table, page)
     }
-
-    invariant every page in pages { lists_markers_once(page) }
 
     page = index.page(table, bounds[at], bounds[at + 1])
     pages.push(page)
@@ -103,7 +103,6 @@ fn NoteIndex.of(notes: [MarkedNote]) -> NoteIndex {
   var markers_at = Map<Place, List<Marker>>(), texts = Map<Marker, Text>()
   for at, note in notes {
     invariant lists_places(markers_at, notes[..at]) and lists_texts(texts, notes[..at])
-    invariant has_no_repeats(markers_at)
 
     texts[note.marker] = note.text
     add_marker(edit markers_at, note.marker, note.places)

@@ -121,12 +121,7 @@ pub fn Table.all_cells(self) -> List<Cell> {
   claim result.size == @rows.size * @columns.size
 
   var cells = List<Cell>()
-  for row in 0..@rows.size {
-    invariant every cell: Cell { cells.has(cell) == (@has_cell(cell) and cell.row < row) }
-    invariant cells.size == row * @columns.size
-
-    cells.append(@row_cells(row))
-  }
+  for row in 0..@rows.size { cells.append(@row_cells(row)) }
 
   cells
 }

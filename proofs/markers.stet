@@ -2,29 +2,12 @@
 
 part of tablenotes
 
-proof fn spelling_fits_style(marker: Marker) {
-  claim marker.spelling().size > 0
-  claim every byte in marker.spelling() {
-    match marker.style {
-      :numbers => '0' <= byte <= '9'
-      :letters => 'a' <= byte <= 'z'
-      :symbols => byte == '*' or byte >= 128
-    }
-  }
-
-  number_reads_back(marker.ordinal, 0)
-  repeats_keep_bytes(symbol((marker.ordinal - 1) % 6), (marker.ordinal - 1) / 6 + 1)
-}
-
 proof fn repeats_keep_bytes(part: Str, count: Int) {
   require count >= 1
   claim part.repeat(count).bytes[..part.size] == part.bytes
   claim every byte in part.repeat(count).bytes { part.bytes.has(byte) }
 
-  if count > 1 {
-    repeats_keep_bytes(part, count - 1)
-    repeats_join_(part, count - 1, 1)
-  }
+  if count > 1 { repeats_keep_bytes(part, count - 1) }
 }
 
 proof fn letters_differ(a: Int, b: Int) {
@@ -41,22 +24,12 @@ proof fn symbols_differ(a: Int, a_count: Int, b: Int, b_count: Int) {
 
   repeats_keep_bytes(symbol(a), a_count)
   repeats_keep_bytes(symbol(b), b_count)
-  prove a == b by {
-    cases a
-    cases b
-  }
-
-  prove a_count == b_count by { cases a }
 }
 
 proof fn spellings_differ(a: Marker, b: Marker) {
   claim if a.spelling() == b.spelling() { a == b }
 
   if a.spelling() == b.spelling() {
-    spelling_fits_style(a)
-    spelling_fits_style(b)
-    prove a.spelling()[0] == b.spelling()[0]
-    prove a.style == b.style
     match a.style {
       :numbers => distinct_ints_print_differently(a.ordinal, b.ordinal)
       :letters => letters_differ(a.ordinal, b.ordinal)

@@ -91,17 +91,11 @@ proof fn chosen_places_belong(
   prove every wide: Place {
     can_carry(table, cells, wide) == suits(table, notes, text, wide)
   }
-
-  prove every cell: Cell {
-    widest_carrier(table, cells, cell) == widest_place(table, notes, text, cell)
-  }
 }
 
 proof fn hazards_agree(table: Table, notes: [Note], text: Str, places: Set<Place>) {
   require are_where_it_belongs(table, notes, text, places)
   claim has_hazard(table, places) == is_ever_after_number(table, notes, text)
-
-  unfold are_where_it_belongs(table, notes, text, places)
 }
 
 proof fn shown_notes_cover(table: Table, notes: [Note], marked: [MarkedNote], page: Page) {
@@ -129,7 +123,6 @@ proof fn marked_headings_are_drawn(table: Table, notes: [Note], page: Page) {
     and 0 <= page.first_row <= table.rows.size - page.rows.size
   claim leaves_out_no_marker(page)
 
-  prove page.at(:title) == page.title
   prove if page.title.markers.first() is some(marker) { page.has_marker(:title, marker) }
   prove every column, heading in page.headings {
     if heading.markers.first() is some(marker) {

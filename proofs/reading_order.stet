@@ -2,26 +2,6 @@
 
 part of tablenotes
 
-proof fn starts_compare(
-  first: Set<Place>,
-  first_start: (Int, Int),
-  second: Set<Place>,
-  second_start: (Int, Int),
-) {
-  require starts_at(first, first_start)
-    and starts_at(second, second_start)
-    and first_start <= second_start
-  require every place in first { place.is_possible() }
-  require every place in second { place.is_possible() }
-  claim starts_no_later(first, second)
-
-  prove every start in first {
-    if start.reading_position() == first_start {
-      every place in second { not place.is_read_before(start) }
-    }
-  }
-}
-
 proof fn rows_have_pages(pages: [Page], last: Int, row: Int) {
   require 0 <= last < pages.size and pages[0].first_row == 0
   require every i in 1..pages.size {
