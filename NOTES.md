@@ -5,6 +5,7 @@
 - **What if numbers are the only style, and a marker has to follow a number?** We refuse the table and name the place. We don't use a style that wasn't offered, or move the marker to a narrower place.
 - **Are two notes with the same text one note?** We say yes, since a reader can't tell them apart. They share a marker, and are lifted together.
 - **Can a page break fall between columns?** We say no. Every page has all the columns.
+- **What if the caller's own text looks like a marker?** We leave it unchanged. So in plain text, a cell that says "x[1]" can't be told from "x" with the marker 1. HTML keeps them apart.
 
 ## What must always hold
 1. A note's markers cover exactly the cells that I attached it to.
@@ -16,7 +17,7 @@
 7. Every row of my table comes out once, in order, with its text unchanged.
 
 ## Other rules
-- Text counts as a number if its last digit, in any script, has at most two letters after it. So "12%", "(12)", "3½", "Q1" and "5 km" count, and "2024 GDP" and "5 users" don't.
+- Text counts as a number if its last digit, in any script, has at most two letters after it. So "12%", "(12)", "3½", "Q1" and "5 km" count, and "2024 GDP" and "5 users" don't. Nor does a number that's written in letters, such as "XII" or "十二".
 - A blank cell counts as a number if the nearest text to its left does.
 - Text is blank if it has only spaces and invisible characters.
 - A blank title or heading never carries a marker. The note goes to the next widest place, trying columns before rows.

@@ -61,19 +61,30 @@ NOTES.md has the finer rules, such as what counts as a number.
 
 ## What's proved
 These hold for the pages that `annotate` returns, whatever it's given. promises.stet has their exact terms.
-- On each page, a note's markers cover exactly the cells that it was attached to.
-- A note on all of a table, a row or a column has no marker inside it, unless that title or heading is blank.
-- Every marker on a page is explained on that page, and the page explains no others.
+- A note's markers cover exactly the cells that it was attached to. One on the title or a column's heading is true of all the cells under it, on every page.
+- For each of its cells, a note is marked on the title, the column's heading, the row's heading or the cell: the first of those that's accurate. A blank title or heading is passed over.
+- Every marker on a page is explained on that page, once, and the page explains no others. No marker is at one place twice.
 - A note has the same marker on every page, and no other note has it.
-- No numeric marker is on text that ends in a digit from 0 to 9, or on other text that the package recognizes as a number.
-- The pages have every row once, in order, with its text unchanged, and break just where you asked.
-- If letters or symbols are allowed, it refuses only the malformed input listed above, and always refuses that.
+- Each style's markers first appear in reading order, with none skipped.
+- No numeric marker is on a number, or in a blank cell that comes after one in its row. "Number" and "blank" mean what NOTES.md says, and exponents.stet and tables.stet have the exact terms.
+- A note takes the first of your styles that's safe everywhere that it's marked.
+- The pages have every row once, in order, with its text and alignment unchanged. They break just where you asked, and none is empty unless the table is.
+- It refuses the input that's listed above, and no other. So if letters or symbols are allowed, it only refuses malformed input.
+
+These are proved too:
+- No two markers are spelled alike. None is empty or has a comma, and only numeric ones have the digits 0 to 9.
+- `row_cells`, `column_cells` and `all_cells` list just the cells of that row, column or table, once each.
+- The checks that leave a blank title or blank headings out of a drawing never leave out one that has a marker.
+
+## Where the proofs stop
+- **They end at the pages as data.** Drawing them is only tested, and a `Page` that you've edited isn't covered.
+- **They trust Stet's Unicode tables** to say which characters are digits, letters, spaces or invisible. Whether NOTES.md's idea of a number matches your readers' is a judgment: "5 kWh" and "XII" don't count.
+- **They cover the calls that return.** Indexes and arithmetic that aren't proved safe are checked at run time, and so is that each note has a place and each marker has a note. Drawing a `Page` that you've edited panics if a heading is left without its cells or its alignment.
 
 ## What's only tested
-- That markers are in reading order, take the best style that's safe, and are spelled differently from one another.
-- Recognizing blank text and the other numbers, such as "12%", "5 km" or "١٢", and keeping numeric markers out of a blank cell that comes after one.
-- That a blank heading gets no marker, that no marker or footnote is listed twice, and that a break makes no empty page.
-- That numbers alone are refused only when a marker would follow a number.
-- The text and the HTML, including escaping.
+- The text and the HTML. Random pages, and a small table with every mix of blank headings, are drawn both ways and read back, and each text, marker and footnote has to be in its place. Examples check the layout, and generated text checks the escaping.
+- That notes which start at the same place keep your order, and that markers and footnotes are listed as numbers, then letters, then symbols.
+- Which `Refusal` you get, what it names, and its words.
+- That `all_cells` goes row by row.
 
-Indexes and arithmetic that aren't proved safe are checked at run time. Drawing a `Page` that you've edited panics if a heading is left without its cells or its alignment. A table of a million cells and 100,000 notes is marked, and drawn both ways, in about half a second.
+A table of a million cells and 100,000 notes is marked, and drawn both ways, in about half a second. The slow case is a long run of marked blank cells in one row, since each looks back for a number: 10,000 take 0.2 seconds, and 100,000 take 15.
