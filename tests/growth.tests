@@ -1,8 +1,17 @@
 // Expects the work that a table takes to grow no faster than the table does. A test fails if it
 // goes over a limit. Its CPU time is counted in steps, so a slow machine makes no difference.
-import tablenotes { Column, Note, Row, Table, annotate }
+import tablenotes { Cell, Column, Note, Row, Table, annotate }
 import tasks
 
+fn filled_table(rows: Size, columns: Size, text: Str) -> Table {
+  Table {
+    title: "Title",
+    columns: List.filled(columns, Column { heading: "Column" }),
+    rows: List.filled(rows, Row { heading: "Row", cells: List.filled(columns, Text(text)) }),
+  }
+}
+
+// Work that's linear takes under a tenth of this limit on the tables here.
 fn expect_annotated_quickly(table: Table, notes: [Note]) {
   pages = tasks.isolated(tasks.Limits { cpu: :total(100ms) }, f: () => annotate(table, notes))
   expect pages[0].footnotes.size == notes.size
@@ -18,4 +27,27 @@ test "a long row of missing values is marked quickly" {
   }
 
   expect_annotated_quickly(days, [Note { text: "Not measured.", cells: days.row_cells(0)[1..] }])
+}
+
+test "a long table is marked quickly, whatever its shape, its text and its notes" {
+  (rows, columns) = each((2, 3_000), (3_000, 2))
+  table = filled_table(rows, columns, each("", " ", "word", "12"))
+
+  // Without the first or the last column, no row is whole, and without a row, no column is.
+  edge = each(Cell { row: 0, column: 0 }, Cell { row: rows - 1, column: columns - 1 })
+  cells = table.all_cells().filter(cell => cell.row != edge.row and cell.column != edge.column)
+  expect_annotated_quickly(table, [Note { text: "Shared.", cells }])
+  expect_annotated_quickly(table, cells.map(cell => Note { text: "On {cell}.", cells: [cell] }))
+}
+
+test "many notes on a long text are marked quickly, wherever it is" {
+  long = each("word ".repeat(1_000), "{" ".repeat(5_000)}word", " ".repeat(5_000))
+  var table = filled_table(2, 2, long)
+  table.title = long
+  table.columns[0].heading = long
+  table.rows[0].heading = long
+
+  cells =
+    each(table.all_cells(), table.column_cells(0), table.row_cells(0), table.row_cells(0)[1..])
+  expect_annotated_quickly(table, List.filled_by(1_000, at => Note { text: "Note {at}.", cells }))
 }
