@@ -86,5 +86,6 @@ These are proved too:
 - That notes which start at the same place keep your order, and that markers and footnotes are listed as numbers, then letters, then symbols.
 - Which `Refusal` you get, what it names, and its words.
 - That `all_cells` goes row by row.
+- That the work of marking grows in step with the table and its notes.
 
-A table of a million cells and 100,000 notes is marked, and drawn both ways, in about half a second. The slow case is a long run of marked blank cells in one row, since each looks back for a number: 10,000 take 0.2 seconds, and 100,000 take 15.
+A table of a million cells and 100,000 notes is marked, and drawn both ways, in about half a second.

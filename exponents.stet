@@ -5,32 +5,54 @@ part of tablenotes
 // This is enough for the m, km, ft and bn of "5 km", which a raised 2 would turn into an area.
 const longest_unit = 2
 
-// Whether a marker at this place would come after a number.
-fn Table.follows_number(self, place: Place) -> Bool {
-  claim if @has_place(place) { result == @is_after_number(place) }
-  claim if ends_in_digit(@text_at(place)) { result }
+// Says whether a marker at each place would come after a number. The table is read once to make
+// this, however many notes ask about a place, or about the blank cells that follow it.
+type NumberIndex { title: Bool, columns: List<Bool>, rows: List<Bool>, cells: List<List<Bool>> }
+
+fn NumberIndex.of(table: Table) -> NumberIndex {
+  claim result.describes(table)
+
+  NumberIndex {
+    title: ends_in_number(table.title),
+    columns: table.columns.map(column => ends_in_number(column.heading)),
+    rows: table.rows.map(row => ends_in_number(row.heading)),
+    cells: table.rows.map(row => row.cells_after_numbers()),
+  }
+}
+
+fn NumberIndex.follows_number(self, place: Place) -> Bool {
+  claim result == @has(place)
 
   match place {
-    :title => ends_in_number(@title)
-    :column(column) => ends_in_number(@columns[column].heading)
-    :row(row) => ends_in_number(@rows[row].heading)
-    :cell(cell) => @rows[cell.row].follows_number(cell.column)
+    :title => @title
+    :column(column) => @columns[column]
+    :row(row) => @rows[row]
+    :cell(cell) => @cells[cell.row][cell.column]
   }
 }
 
 // A marker in a blank cell seems to belong to the nearest text on its left.
-fn Row.follows_number(self, column: Int) -> Bool {
-  claim if column >= 0 { result == @is_after_number(column) }
-  claim if 0 <= column < @cells.size and ends_in_digit(@cells[column]) { result }
-
-  for at in reverse 0..column + 1 {
-    invariant every done in at..=column { is_unseen(@cells[done]) and not is_number(@cells[done]) }
-
-    if ends_in_number(@cells[at]) { return true }
-    if not looks_blank(@cells[at]) { return false }
+fn Row.cells_after_numbers(self) -> List<Bool> {
+  claim result.size == @cells.size
+  claim every column, answer in result { answer == @is_after_number(column) }
+  claim every column, answer in result {
+    if ends_in_digit(@cells[column]) { answer }
   }
 
-  ends_in_number(@heading)
+  var answers = List<Bool>(), follows_number = ends_in_number(@heading)
+  for at, cell in @cells {
+    invariant answers.size == at
+    invariant follows_number == if at == 0 { is_number(@heading) } else { @is_after_number(at - 1) }
+    invariant every column, answer in answers { answer == @is_after_number(column) }
+    invariant every column, answer in answers {
+      if ends_in_digit(@cells[column]) { answer }
+    }
+
+    follows_number = ends_in_number(cell) or (follows_number and looks_blank(cell))
+    answers.push(follows_number)
+  }
+
+  answers
 }
 
 // Whether the text ends in a digit of any script, perhaps with a short unit after it. Spaces,
@@ -67,6 +89,24 @@ fn ends_in_number(text: Str) -> Bool {
 
 fn is_numeral(char: Char) -> Bool {
   char is '0'..='9' or unicode.category(char) is :decimal_number | :letter_number | :other_number
+}
+
+spec fn NumberIndex.describes(self, table: Table) -> Bool {
+  every place: Place {
+    if table.has_place(place) {
+      @has(place) == table.is_after_number(place)
+        and if ends_in_digit(table.text_at(place)) { @has(place) }
+    }
+  }
+}
+
+spec fn NumberIndex.has(self, place: Place) -> Bool {
+  match place {
+    :title => @title
+    :column(column) => @columns.get(column) == true
+    :row(row) => @rows.get(row) == true
+    :cell(cell) => @cells.get(cell.row) is some(row) and row.get(cell.column) == true
+  }
 }
 
 spec fn Table.is_after_number(self, place: Place) -> Bool {

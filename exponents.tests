@@ -28,6 +28,7 @@ test "each place is judged by its own text, and a blank cell by the text on its 
     ],
   }
 
+  numbers = NumberIndex.of(sales)
   for place in [
     Place.title,
     :column(0),
@@ -36,10 +37,10 @@ test "each place is judged by its own text, and a blank cell by the text on its 
     :cell(at(0, 2)),
     :cell(at(1, 0)),
   ] {
-    expect sales.follows_number(place)
+    expect numbers.follows_number(place)
   }
 
   for place in [Place.column(1), :row(0), :cell(at(1, 1)), :cell(at(1, 2))] {
-    expect not sales.follows_number(place)
+    expect not numbers.follows_number(place)
   }
 }

@@ -2,12 +2,38 @@
 
 part of tablenotes
 
-// Returns the places to mark for a note on `cells`. A blank title or heading is passed over, since
-// a marker that stands alone there wouldn't say what it applies to.
+// Returns the places that a note can be lifted to. A blank title or heading is passed over, since a
+// marker that stands alone there wouldn't say what it applies to.
+fn Table.labeled_places(self) -> Set<Place> {
+  claim @has_labels_at(result)
+
+  var places = Set<Place>()
+  if not looks_blank(@title) { places.add(:title) }
+  for at, column in @columns {
+    invariant every place: Place {
+      places.has(place) == (@is_labeled(place) and place.is_read_before(:column(at)))
+    }
+
+    if not looks_blank(column.heading) { places.add(:column(at)) }
+  }
+
+  for at, row in @rows {
+    invariant every place: Place {
+      places.has(place) == (@is_labeled(place) and place.is_read_before(:row(at)))
+    }
+
+    if not looks_blank(row.heading) { places.add(:row(at)) }
+  }
+
+  places
+}
+
+// Returns the places to mark for a note on `cells`.
 //
 // The time this takes depends on the number of cells, and not on the size of the table.
-fn lift(table: Table, cells: Set<Cell>) -> Set<Place> {
+fn lift(table: Table, labeled: Set<Place>, cells: Set<Cell>) -> Set<Place> {
   proved require every cell in cells { table.has_cell(cell) }
+  proved require table.has_labels_at(labeled)
 
   claim every cell: Cell {
     if table.has_cell(cell) { covers(result, cell) == cells.has(cell) }
@@ -17,11 +43,11 @@ fn lift(table: Table, cells: Set<Cell>) -> Set<Place> {
   claim is_lifted(table, result)
   claim every place: Place { result.has(place) == is_chosen(table, cells, place) }
 
-  if not cells.is_empty() and has_every_row(table, cells) and not looks_blank(table.title) {
+  if not cells.is_empty() and has_every_row(table, cells) and labeled.has(:title) {
     return Set.of([Place.title])
   }
 
-  places_within(cells, lifted_columns(table, cells), lifted_rows(table, cells))
+  places_within(cells, lifted_columns(table, labeled, cells), lifted_rows(table, labeled, cells))
 }
 
 // Puts each cell's marker on its column if that's one of `columns`, or else likewise on its row.
@@ -57,12 +83,13 @@ fn places_within(cells: Set<Cell>, columns: Set<Int>, rows: Set<Int>) -> Set<Pla
 }
 
 // A column is only tried from its first cell, so that it's scanned once.
-fn lifted_columns(table: Table, cells: Set<Cell>) -> Set<Int> {
+fn lifted_columns(table: Table, labeled: Set<Place>, cells: Set<Cell>) -> Set<Int> {
   claim every column: Int {
     result.has(column) == (table.rows.size > 0 and can_carry(table, cells, :column(column)))
   }
 
   proved require every cell in cells { table.has_cell(cell) }
+  proved require table.has_labels_at(labeled)
 
   var columns = Set<Int>()
   for cell in cells {
@@ -79,7 +106,7 @@ fn lifted_columns(table: Table, cells: Set<Cell>) -> Set<Int> {
 
     if cell.row == 0
         and has_column(table, cells, cell.column)
-        and not looks_blank(table.columns[cell.column].heading) {
+        and labeled.has(:column(cell.column)) {
       columns.add(cell.column)
     }
   }
@@ -93,12 +120,13 @@ fn lifted_columns(table: Table, cells: Set<Cell>) -> Set<Int> {
   columns
 }
 
-fn lifted_rows(table: Table, cells: Set<Cell>) -> Set<Int> {
+fn lifted_rows(table: Table, labeled: Set<Place>, cells: Set<Cell>) -> Set<Int> {
   claim every row: Int {
     result.has(row) == (table.columns.size > 0 and can_carry(table, cells, :row(row)))
   }
 
   proved require every cell in cells { table.has_cell(cell) }
+  proved require table.has_labels_at(labeled)
 
   var rows = Set<Int>()
   for cell in cells {
@@ -113,9 +141,7 @@ fn lifted_rows(table: Table, cells: Set<Cell>) -> Set<Int> {
         or not can_carry(table, cells, :row(done.row))
     }
 
-    if cell.column == 0
-        and has_row(table, cells, cell.row)
-        and not looks_blank(table.rows[cell.row].heading) {
+    if cell.column == 0 and has_row(table, cells, cell.row) and labeled.has(:row(cell.row)) {
       rows.add(cell.row)
     }
   }
@@ -145,6 +171,10 @@ fn has_every_row(table: Table, cells: Set<Cell>) -> Bool {
   claim result == fills(table, cells, :title)
 
   every row in 0..table.rows.size { has_row(table, cells, row) }
+}
+
+spec fn Table.has_labels_at(self, places: Set<Place>) -> Bool {
+  every place: Place { places.has(place) == @is_labeled(place) }
 }
 
 spec fn is_within(place: Place, cells: Set<Cell>, columns: Set<Int>, rows: Set<Int>) -> Bool {

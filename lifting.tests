@@ -1,7 +1,7 @@
 import ./samples { at, wordy_table }
 
 fn lifts_to(table: Table, cells: [Cell], places: [Place]) -> Bool {
-  lift(table, Set.of(cells)) == Set.of(places)
+  lift(table, table.labeled_places(), Set.of(cells)) == Set.of(places)
 }
 
 test "a note on part of a row or a column stays on its cells" {

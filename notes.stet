@@ -56,13 +56,14 @@ fn lift_notes(table: Table, notes: [Note]) -> List<LiftedNote> {
   claim if succeeds { have_different_texts(result) }
 
   merged = cells_by_text(table, notes)
+  labeled = table.labeled_places()
   var lifted = List<LiftedNote>()
   for text, cells in merged {
     invariant every note in lifted {
       is_placed(table, notes, note.text, note.places) and not _rest.has(note.text)
     }
 
-    places = lift(table, cells)
+    places = lift(table, labeled, cells)
 
     // The proof is found without this step, but takes most of a minute.
     proof chosen_places_belong(table, notes, text, cells, places)
@@ -158,6 +159,7 @@ fn assign_markers(table: Table, notes: [LiftedNote], styles: [Style]) -> List<Ma
   claim if succeeds { have_different_markers(result) }
   claim if succeeds { count_up(result) }
 
+  numbers = NumberIndex.of(table)
   var marked = List<MarkedNote>(), counts = Map<Style, Size>()
   for index, note in notes {
     invariant marked.size == index
@@ -170,7 +172,7 @@ fn assign_markers(table: Table, notes: [LiftedNote], styles: [Style]) -> List<Ma
       any done in marked { done.marker.style == style and done.marker.ordinal == count }
     }
 
-    style = choose_style(table, note, styles)
+    style = choose_style(numbers, note, styles)
     ordinal = (counts.get(style) else 0) + 1
     counts[style] = ordinal
     marked.push(MarkedNote {
@@ -184,19 +186,17 @@ fn assign_markers(table: Table, notes: [LiftedNote], styles: [Style]) -> List<Ma
 }
 
 // A note has one marker, so a single place that follows a number rules numbers out for all of them.
-fn choose_style(table: Table, note: LiftedNote, styles: [Style]) -> Style {
-  proved require every place in note.places { table.has_place(place) }
-
-  spec best = best_style(styles, has_hazard(table, note.places))
+fn choose_style(numbers: NumberIndex, note: LiftedNote, styles: [Style]) -> Style {
+  spec best = best_style(styles, any place in note.places { numbers.has(place) })
 
   claim if succeeds { best == result } else { best is none }
   claim if styles.any(style => style != :numbers) { succeeds }
-  claim if succeeds { is_safe(table, result, note.places) }
 
   preferred = styles.first() else fail Refusal.no_styles
   if preferred != :numbers { return preferred }
 
-  hazard = note.places.keys().first_where(place => table.follows_number(place)) else return :numbers
+  hazard =
+    note.places.keys().first_where(place => numbers.follows_number(place)) else return :numbers
   styles.first_where(style => style != :numbers)
     else fail Refusal.would_be_exponent(note.text, hazard)
 }
