@@ -59,3 +59,12 @@ test "any text leaves a line for each row, and keeps its marker" (text: Text, al
   lines = annotate(plans, [note("x{text}", [at(0, 1)])], [], [:letters])[0].to_text().lines()
   expect lines.size == 7 and lines[3].ends_with("[a]") and lines[6].starts_with("[a]  x")
 }
+
+test "a direction mark beside a space doesn't push a figure out of line" {
+  prices = Table {
+    columns: [Column { heading: "", align: :right }],
+    rows: [Row { cells: ["12 \u{200f}"] }, Row { cells: ["34"] }, Row { cells: ["5 \u{200e} 6"] }],
+  }
+
+  expect annotate(prices, [])[0].to_text() == " 12\n 34\n5 6\n"
+}
