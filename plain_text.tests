@@ -68,3 +68,18 @@ test "a direction mark beside a space doesn't push a figure out of line" {
 
   expect annotate(prices, [])[0].to_text() == " 12\n 34\n5 6\n"
 }
+
+test "whatever is between and around two words, a reader sees one space at most" {
+  gaps = ["", " ", "\n", "\u{a0}", "\u{200b}", "\u{200f}", "\u{2069}", "\u{feff}"]
+  for first in gaps {
+    for second in gaps {
+      for third in gaps {
+        gap = first + second + third
+        drawn = Marked { text: "{gap}a{gap}b{gap}", markers: [] }.to_text()
+        seen = drawn.chars.filter(char => not unicode.is_default_ignorable(char))
+        expect seen
+          == if gap.chars.any(char => char.is_space()) { ['a', ' ', 'b'] } else { ['a', 'b'] }
+      }
+    }
+  }
+}
