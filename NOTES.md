@@ -26,4 +26,4 @@
 - A note on no cells is left out, and takes no marker.
 - Page breaks may be in any order. One that's repeated, or at either end of the table, makes no empty page. A table with no rows has one page.
 - A page is drawn without its title, its columns' headings or its rows' headings if those are all blank there.
-- In text, markers are in brackets, whitespace in a cell or a note becomes single spaces, and control characters become U+FFFD. Long lines aren't wrapped.
+- In text, markers are in brackets, whitespace in a cell or a note becomes single spaces, control characters become U+FFFD, and marks that change the direction of text are left out. Long lines aren't wrapped.

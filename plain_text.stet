@@ -69,8 +69,9 @@ fn widest(texts: [Text]) -> Int { texts.map(text => unicode.display_width(text))
 // A line break would split a row, and an escape or a change of direction could move or hide a
 // marker.
 fn one_line(text: Str) -> Text {
+  words = unicode.words(text).filter(word => not looks_blank(word))
   var line = ""
-  for char in unicode.words(text).join(" ").chars {
+  for char in words.join(" ").chars {
     if not char.is_unsafe_to_print() {
       line.push_char(char)
     } else if not unicode.is_default_ignorable(char) {
