@@ -1,5 +1,5 @@
 import html
-import ./samples { at, note }
+import ./samples { at, note, wordy_table }
 
 test "a page is a table with its headings, and then its notes" {
   prices = Table {
@@ -69,4 +69,16 @@ fn tags_with_text_everywhere(text: Str) -> List<Text> {
 
 test "no text can add a tag, or forge a marker" (text: Text) {
   expect tags_with_text_everywhere("<sup>1</sup><script>{text}") == tags_with_text_everywhere("x")
+}
+
+test "an override of direction can't make the marker 12 read as 21" {
+  marked = Marked { text: "abc\u{202e}", markers: [Marker { style: :numbers, ordinal: 12 }] }
+  expect marked.to_html().text() == "abc<sup>12</sup>"
+}
+
+test "a cell that holds only a NUL doesn't leave its marker beside a number" {
+  var plans = wordy_table(2, 3)
+  plans.rows[0].cells = ["12", "\u{0}", "yes"]
+  page = annotate(plans, [note("x", [at(0, 1)])])[0]
+  expect page.rows[0].cells[1].to_html().text() == "\u{fffd}<sup>1</sup>"
 }
