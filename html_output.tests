@@ -1,4 +1,5 @@
 import html
+import unicode
 import ./samples { at, note, wordy_table }
 
 test "a page is a table with its headings, and then its notes" {
@@ -54,7 +55,7 @@ test "a blank title, blank headings and an empty block of notes are left out" {
     """
 }
 
-fn tags_with_text_everywhere(text: Str) -> List<Text> {
+fn html_with_text_everywhere(text: Str) -> Text {
   table = Table {
     title: text,
     corner: text,
@@ -62,8 +63,11 @@ fn tags_with_text_everywhere(text: Str) -> List<Text> {
     rows: [Row { heading: text, cells: [text] }],
   }
 
-  page = annotate(table, [note(text, [at(0, 0)])])[0]
-  html.tokens(page.to_html().text())
+  annotate(table, [note(text, [at(0, 0)])])[0].to_html().text()
+}
+
+fn tags_with_text_everywhere(text: Str) -> List<Text> {
+  html.tokens(html_with_text_everywhere(text))
     .filter_map(token => if token is :start(tag) { tag.name } else { none })
 }
 
@@ -81,4 +85,18 @@ test "a cell that holds only a NUL doesn't leave its marker beside a number" {
   plans.rows[0].cells = ["12", "\u{0}", "yes"]
   page = annotate(plans, [note("x", [at(0, 1)])])[0]
   expect page.rows[0].cells[1].to_html().text() == "\u{fffd}<sup>1</sup>"
+}
+
+// Unicode has no control characters or marks of direction past this range.
+test "no text can hide itself or reverse a marker, and every other character is kept" {
+  for code in 0..0x2100 {
+    char = Char.of(u32(code)) else panic("these are all characters")
+    source = html_with_text_everywhere("x{char}y")
+    is_control = unicode.category(char) is :control and not char.is_space()
+    if is_control or char == '\u{202e}' {
+      expect not source.chars.has(char)
+    } else if not "<>&\"'".chars.has(char) {
+      expect source.count("x{char}y") == 6
+    }
+  }
 }
