@@ -27,3 +27,4 @@
 - Page breaks may be in any order. One that's repeated, or at either end of the table, makes no empty page. A table with no rows has one page.
 - A page is drawn without its title, its columns' headings or its rows' headings if those are all blank there.
 - In text, markers are in brackets, whitespace in a cell or a note becomes single spaces, control characters become U+FFFD, and marks that change the direction of text are left out. Long lines aren't wrapped.
+- In HTML, control characters other than whitespace become U+FFFD, and a right-to-left override (U+202E) is left out. Other direction marks are kept.

@@ -15,7 +15,7 @@ pub fn Page.notes_html(self) -> Html {
 
   var notes = List<Html>()
   for note in @footnotes {
-    notes.push("<p><sup>{note.marker.text()}</sup> {note.text}</p>\n")
+    notes.push("<p><sup>{note.marker.text()}</sup> {legible(note.text)}</p>\n")
   }
 
   "<div class=\"tablenotes-notes\">\n{notes}</div>\n"
@@ -23,7 +23,8 @@ pub fn Page.notes_html(self) -> Html {
 
 // Returns the text with its markers, as in "12.5<sup>a,b</sup>".
 pub fn Marked.to_html(self) -> Html {
-  if @markers.is_empty() { "{@text}" } else { "{@text}<sup>{@marker_list()}</sup>" }
+  text = legible(@text)
+  if @markers.is_empty() { "{text}" } else { "{text}<sup>{@marker_list()}</sup>" }
 }
 
 fn Page.table_html(self) -> Html {
@@ -37,7 +38,7 @@ fn Page.table_html(self) -> Html {
 fn Page.head_html(self, has_row_headings: Bool) -> Html {
   var cells = List<Html>()
   if has_row_headings {
-    cells.push("<th scope=\"col\" align=\"left\">{@corner}</th>")
+    cells.push("<th scope=\"col\" align=\"left\">{legible(@corner)}</th>")
   }
 
   for column, heading in @headings {
@@ -58,4 +59,21 @@ fn Page.row_html(self, row: MarkedRow, has_row_headings: Bool) -> Html {
   }
 
   "<tr>{cells}</tr>\n"
+}
+
+const right_to_left_override: Char = '\u{202e}'
+
+// A browser may hide a control character, and make a cell look blank that isn't. An override runs
+// on past its text, and would show the marker 12 as 21.
+fn legible(text: Str) -> Text {
+  var shown = ""
+  for char in text.chars {
+    if unicode.category(char) is :control and not char.is_space() {
+      shown.push_char('\u{fffd}')
+    } else if char != right_to_left_override {
+      shown.push_char(char)
+    }
+  }
+
+  shown
 }

@@ -91,12 +91,15 @@ test "a cell that holds only a NUL doesn't leave its marker beside a number" {
 test "no text can hide itself or reverse a marker, and every other character is kept" {
   for code in 0..0x2100 {
     char = Char.of(u32(code)) else panic("these are all characters")
-    source = html_with_text_everywhere("x{char}y")
+    shown = html.tokens(html_with_text_everywhere("x{char}y"))
+      .filter_map(token => if token is :text(run) { run } else { none })
+      .join("")
+
     is_control = unicode.category(char) is :control and not char.is_space()
     if is_control or char == '\u{202e}' {
-      expect not source.chars.has(char)
-    } else if not "<>&\"'".chars.has(char) {
-      expect source.count("x{char}y") == 6
+      expect not shown.chars.has(char)
+    } else {
+      expect shown.count("x{char}y") == 6
     }
   }
 }
