@@ -51,3 +51,17 @@ test "many notes on a long text are marked quickly, wherever it is" {
     each(table.all_cells(), table.column_cells(0), table.row_cells(0), table.row_cells(0)[1..])
   expect_annotated_quickly(table, List.filled_by(1_000, at => Note { text: "Note {at}.", cells }))
 }
+
+// The limit is some times the size of the text, and a few hundred bytes for each cell.
+fn expect_drawn_in_little_memory(table: Table, notes: [Note]) {
+  page = annotate(table, notes)[0]
+  text = page.to_text()
+  memory = 8 * text.size + 500 * table.all_cells().size
+  expect tasks.isolated(tasks.Limits { memory }, f: () => page.to_text()) == text
+}
+
+test "one long comment doesn't make every row take as much memory" {
+  var table = filled_table(2_000, 2, "word")
+  table.rows[0].cells[1] = "word ".repeat(2_000)
+  expect_drawn_in_little_memory(table, [])
+}
