@@ -1,6 +1,6 @@
-// Expects the work that a table takes to grow no faster than the table does. A test fails if it
+// Expects work and memory to grow no faster than the table and its drawing do. A test fails if it
 // goes over a limit. Its CPU time is counted in steps, so a slow machine makes no difference.
-import tablenotes { Cell, Column, Note, Row, Table, annotate }
+import tablenotes { Align, Cell, Column, Note, Row, Table, annotate }
 import tasks
 
 fn filled_table(rows: Size, columns: Size, text: Str) -> Table {
@@ -52,7 +52,7 @@ test "many notes on a long text are marked quickly, wherever it is" {
   expect_annotated_quickly(table, List.filled_by(1_000, at => Note { text: "Note {at}.", cells }))
 }
 
-// The limit is some times the size of the text, and a few hundred bytes for each cell.
+// The limit allows for a few copies of the text, and a few hundred bytes for each cell.
 fn expect_drawn_in_little_memory(table: Table, notes: [Note]) {
   page = annotate(table, notes)[0]
   text = page.to_text()
@@ -64,4 +64,21 @@ test "one long comment doesn't make every row take as much memory" {
   var table = filled_table(2_000, 2, "word")
   table.rows[0].cells[1] = "word ".repeat(2_000)
   expect_drawn_in_little_memory(table, [])
+}
+
+test "memory grows with the text that's drawn, whatever makes a column wide" {
+  var table = filled_table(1_000, 2, each("", "word"))
+  column = each(0, 1)
+  table.columns[column].align = each(Align.all)
+  long = "word ".repeat(1_000)
+  var notes = List<Note>()
+  match each("heading", "row's heading", "cell", "markers") {
+    "heading" => table.columns[column].heading = long
+    "row's heading" => table.rows[0].heading = long
+    "cell" => table.rows[0].cells[column] = long
+    else => notes =
+      List.filled_by(1_000, at => Note { text: "Note {at}.", cells: [Cell { row: 0, column }] })
+  }
+
+  expect_drawn_in_little_memory(table, notes)
 }
