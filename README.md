@@ -86,6 +86,6 @@ These are proved too:
 - That notes which start at the same place keep your order, and that markers and footnotes are listed as numbers, then letters, then symbols.
 - Which `Refusal` you get, what it names, and its words.
 - That `all_cells` goes row by row.
-- That the work of marking grows in step with the table and its notes.
+- That the work of marking grows in step with the table and its notes, and the memory for `to_text` with the text that it returns.
 
 A table of a million cells and 100,000 notes is marked, and drawn both ways, in about half a second.

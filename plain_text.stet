@@ -20,7 +20,7 @@ fn Marked.bracketed_markers(self) -> Text {
 }
 
 fn Page.table_text(self) -> Text {
-  var columns = List<List<Text>>()
+  var columns = List<DrawnColumn>()
   if @has_row_headings() {
     corner = Marked { text: @corner, markers: [] }
     columns.push(draw_column(corner, @rows.map(row => row.heading), :left))
@@ -32,9 +32,7 @@ fn Page.table_text(self) -> Text {
 
   var text: Text = if @has_title() { "{@title.to_text()}\n" } else { "" }
   first_line = if @has_column_headings() { 0 } else { heading_lines }
-  for line in first_line..heading_lines + @rows.size {
-    text.add("{columns.map(column => column[line]).join("  ").trim_end()}\n")
-  }
+  for line in first_line..heading_lines + @rows.size { text.add(draw_line(columns, line)) }
 
   text
 }
@@ -42,29 +40,57 @@ fn Page.table_text(self) -> Text {
 // A column starts with its heading and a rule.
 const heading_lines = 2
 
-// Returns the column's lines, which all have the same width. In a column that's aligned right, the
-// markers hang in a margin of their own, so that the figures still line up.
-fn draw_column(heading: Marked, cells: [Marked], align: Align) -> List<Text> {
+const column_gap = 2
+
+// The lines aren't padded, or one long cell would take its width again for every row.
+data DrawnColumn { width: Int, lines: List<Piece> }
+
+// A column's part of one line. `indent` and `end` are distances from the column's left edge.
+data Piece { indent: Int, text: Text, end: Int }
+
+fn Piece.new(indent: Int, take text: Text) -> Piece {
+  Piece { indent, end: indent + unicode.display_width(text), text }
+}
+
+// In a column that's aligned right, the markers hang in a margin of their own, so that the figures
+// still line up.
+fn draw_column(heading: Marked, cells: [Marked], align: Align) -> DrawnColumn {
   entries = [heading] + cells
-  lines = match align {
-    :left => entries.map(entry => entry.to_text())
+  var lines = match align {
+    :left => entries.map(entry => Piece(0, entry.to_text()))
     :right => {
-      texts = entries.map(entry => one_line(entry.text))
+      texts = entries.map(entry => Piece(0, one_line(entry.text)))
       text_width = widest(texts)
       List.filled_by(
         entries.size,
-        at => unicode.pad_start(texts[at], text_width) + entries[at].bracketed_markers(),
+        at => Piece(text_width - texts[at].end, texts[at].text + entries[at].bracketed_markers()),
       )
     }
   }
 
   width = widest(lines)
-  var padded = lines.map(line => unicode.pad_end(line, width))
-  padded.insert(1, "-".repeat(width))
-  padded
+  lines.insert(1, Piece(0, "-".repeat(width)))
+  DrawnColumn { width, lines }
 }
 
-fn widest(texts: [Text]) -> Int { texts.map(text => unicode.display_width(text)).max() else 0 }
+fn widest(pieces: [Piece]) -> Int { pieces.map(piece => piece.end).max() else 0 }
+
+// Spaces are only written once there's text to follow them, so none are left at the end.
+fn draw_line(columns: [DrawnColumn], line: Int) -> Text {
+  var text = "", written = 0, edge = 0
+  for column in columns {
+    piece = column.lines[line]
+    if not piece.text.is_empty() {
+      text.add(" ".repeat(edge + piece.indent - written))
+      text.add(piece.text)
+      written = edge + piece.end
+    }
+
+    edge += column.width + column_gap
+  }
+
+  text + "\n"
+}
 
 // A line break would split a row, and an escape or a change of direction could move or hide a
 // marker.
