@@ -63,7 +63,7 @@ NOTES.md has the finer rules, such as what counts as a number.
 These hold for the pages that `annotate` returns, whatever it's given. promises.stet has their exact terms.
 - A note's markers cover exactly the cells that it was attached to. One on the title or a column's heading is true of all the cells under it, on every page.
 - For each of its cells, a note is marked on the title, the column's heading, the row's heading or the cell: the first of those that's accurate. A blank title or heading is passed over.
-- Every marker on a page is explained on that page, once, and the page explains no others. No marker is at one place twice.
+- Every marker on a page is explained on that page, once, and the page explains no others. Every footnote is one of your notes, and no marker is at one place twice.
 - A note has the same marker on every page, and no other note has it.
 - Each style's markers first appear in reading order, with none skipped.
 - No numeric marker is on a number, or in a blank cell that comes after one in its row. "Number" and "blank" mean what NOTES.md says, and exponents.stet and tables.stet have the exact terms.

@@ -21,6 +21,9 @@ fn mark_notes(table: Table, notes: [Note], styles: [Style]) -> List<MarkedNote> 
   }
 
   claim if succeeds { follow_reading_order(result) }
+  claim if succeeds {
+    every note in result { is_used(notes, note.text) }
+  }
 
   lifted = in_reading_order(lift_notes(table, notes))
   prove every note in lifted {

@@ -89,6 +89,11 @@ spec fn explains_its_markers(page: Page) -> Bool {
   }
 }
 
+// The rules about cells can't say this of a table that has none.
+spec fn invents_no_note(notes: [Note], page: Page) -> Bool {
+  every footnote in page.footnotes { is_used(notes, footnote.text) }
+}
+
 // exponents.stet says what a number is. The test for a final digit doesn't depend on that.
 spec fn has_no_exponent(table: Table, page: Page) -> Bool {
   every place: Place {

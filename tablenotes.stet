@@ -44,6 +44,10 @@ pub fn annotate(
   }
 
   claim if succeeds {
+    every page in result { invents_no_note(notes, page) }
+  }
+
+  claim if succeeds {
     every page in result { has_no_exponent(table, page) }
   }
 
