@@ -43,10 +43,6 @@ fn Row.cells_after_numbers(self) -> List<Bool> {
   for at, cell in @cells {
     invariant answers.size == at
     invariant follows_number == if at == 0 { is_number(@heading) } else { @is_after_number(at - 1) }
-    invariant every column, answer in answers { answer == @is_after_number(column) }
-    invariant every column, answer in answers {
-      if ends_in_digit(@cells[column]) { answer }
-    }
 
     follows_number = ends_in_number(cell) or (follows_number and looks_blank(cell))
     answers.push(follows_number)

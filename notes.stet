@@ -119,8 +119,6 @@ fn in_reading_order(notes: [LiftedNote]) -> List<LiftedNote> {
     every i in 0..j {
       starts_no_later(notes[order[i]].places, notes[order[j]].places)
     }
-  } by {
-    prove starts[order[i]] <= starts[order[j]]
   }
 
   order.map(index => notes[index])

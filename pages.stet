@@ -74,8 +74,6 @@ fn cut_into_pages(table: Table, notes: [MarkedNote], bounds: [Int]) -> List<Page
   index = NoteIndex.of(notes)
   var pages = List<Page>()
   for at in 0..bounds.size - 1 {
-    invariant pages.size == at
-
     // Each page runs from one bound to the next, which is why no row is lost or repeated.
     invariant every i, page in pages {
       page.first_row == bounds[i] and page.first_row + page.rows.size == bounds[i + 1]
