@@ -1,11 +1,13 @@
 # Notes
 
 ## Open questions
+- **Should a number with a longer unit, or one that's written in letters, count as a number?** We say no, so "100 km/h", "5 kWh", "3 million" and "十二" can take a numeric marker, and "100 km/h²" reads as an exponent. The alternative is to count any text that has a digit. That would give "2024 GDP" a letter too, and refuse more tables that allow only numbers.
+- **Should right-to-left text be kept safe in a left-to-right page?** We judge text in the order that it's read, and leave the direction to the caller's page. In a left-to-right one, Hebrew for "5 users" is shown with its marker between the 5 and the word. The alternatives are to count any text that has a digit, or to give each cell a direction of its own.
 - **Is a column "whole" on one page, or in the whole table?** We take the whole table, so the title and the column headings read the same on every page. A note on just one page's part of a column stays on its cells.
 - **What if numbers are the only style, and a marker has to follow a number?** We refuse the table and name the place. We don't use a style that wasn't offered, or move the marker to a narrower place.
-- **Are two notes with the same text one note?** We say yes, since a reader can't tell them apart. They share a marker, and are lifted together.
+- **Are two notes with the same text one note?** We say yes, since a reader can't tell them apart. They share a marker, and are lifted together. But the texts have to match exactly, so "Revised." with and without a space after it makes two footnotes that read alike. The alternative is to ignore spacing, and how accents are encoded.
 - **Can a page break fall between columns?** We say no. Every page has all the columns.
-- **What if the caller's own text looks like a marker?** We leave it unchanged. So in plain text, a cell that says "x[1]" can't be told from "x" with the marker 1. HTML keeps them apart.
+- **What if the caller's own text looks like a marker?** We leave it unchanged. So in plain text, a cell that says "x[1]" can't be told from "x" with the marker 1. In HTML, the same goes for "x¹", and "0.05*" with the marker * reads as "0.05**". The alternative is to refuse such a table, or to skip the markers that it seems to use.
 
 ## What must always hold
 1. A note's markers cover exactly the cells that I attached it to.
@@ -19,7 +21,7 @@
 ## Other rules
 - Text counts as a number if its last digit, in any script, has at most two letters after it. So "12%", "(12)", "3½", "Q1" and "5 km" count, and "2024 GDP" and "5 users" don't. Nor does a number that's written in letters, such as "XII" or "十二".
 - A blank cell counts as a number if the nearest text to its left does.
-- Text is blank if it has only spaces and invisible characters.
+- Text is blank if it has only spaces and invisible characters. Other control characters are drawn, so they aren't blank.
 - A blank title or heading never carries a marker. The note goes to the next widest place, trying columns before rows.
 - Reading order is the title, the columns' headings, and then each row from its heading. Notes that start at the same place keep the caller's order.
 - Each style has its own count. Markers and footnotes are listed as numbers, then letters, then symbols.

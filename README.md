@@ -54,7 +54,8 @@ Team    120[a]  phone
 
 - **Rows and columns** count from 0, without the headings. A page break is the row that starts a new page.
 - **Styles** are `:numbers` (1, 2), `:letters` (a to z, then aa) and `:symbols` (`* † ‡ § ‖ ¶`, then doubled). List those that you allow, best first. The default is `[:numbers, :letters]`. A note takes the first one that's safe everywhere that it's marked.
-- **Notes with the same text** are one note, so you can attach a caveat one value at a time.
+- **Notes with exactly the same text** are one note, so you can attach a caveat one value at a time.
+- **Right-to-left text** needs its HTML inside an element with `dir="rtl"`, or a marker may be shown beside a number that starts its cell.
 - **`annotate` fails** with a `Refusal` if a row has the wrong number of cells, a note is blank, or a cell or a page break is outside the table. It also fails if a note has no style that it can use, as when numbers are the only style and its marker would follow a number.
 
 NOTES.md has the finer rules, such as what counts as a number.
@@ -78,11 +79,11 @@ These are proved too:
 
 ## Where the proofs stop
 - **They end at the pages as data.** Drawing them is only tested, and a `Page` that you've edited isn't covered.
-- **They trust Stet's Unicode tables** to say which characters are digits, letters, spaces or invisible. Whether NOTES.md's idea of a number matches your readers' is a judgment: "5 kWh" and "XII" don't count.
+- **They trust Stet's Unicode tables** to say which characters are digits, letters, spaces or invisible. Whether NOTES.md's idea of a number matches your readers' is a judgment: "100 km/h" and "XII" don't count, so they can take a numeric marker. If your table has such values, leave `:numbers` out of its styles.
 - **They cover the calls that return.** Indexes and arithmetic that aren't proved safe are checked at run time, and so is that each note has a place and each marker has a note. Drawing a `Page` that you've edited panics if a heading is left without its cells or its alignment.
 
 ## What's only tested
-- The text and the HTML. Random pages, and a small table with every mix of blank headings, are drawn both ways and read back, and each text, marker and footnote has to be in its place. Examples check the layout, and generated text checks the escaping.
+- The text and the HTML. Random pages, and a small table with every mix of blank headings, are drawn both ways and read back, and each text, marker and footnote has to be in its place. Examples check the layout, and generated text checks the escaping, the spacing and the control characters.
 - That notes which start at the same place keep your order, and that markers and footnotes are listed as numbers, then letters, then symbols.
 - Which `Refusal` you get, what it names, and its words.
 - That `all_cells` goes row by row.
