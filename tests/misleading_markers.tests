@@ -1,0 +1,58 @@
+// Tables in which a careless marker would mislead a reader, and what each page should show.
+import tablenotes { Cell, Column, Note, Page, Row, Table, annotate }
+
+// Each row is its heading and then its cells.
+fn table_of(title: Str, headings: [Text], rows: [List<Text>]) -> Table {
+  Table {
+    title,
+    columns: headings.map(heading => Column { heading }),
+    rows: rows.map(row => Row { heading: row[0], cells: row[1..] }),
+  }
+}
+
+fn note_at(text: Str, row: Int, column: Int) -> Note {
+  Note { text, cells: [Cell { row, column }] }
+}
+
+// Lists the texts that have markers, in reading order.
+fn marked_texts(page: Page) -> List<Text> {
+  all = [page.title] + page.headings + page.rows.flat_map(row => [row.heading] + row.cells)
+  all.filter(marked => not marked.markers.is_empty()).map(marked => marked.to_text())
+}
+
+fn legend(page: Page) -> List<Text> { page.footnotes.map(note => "{note.marker} {note.text}") }
+
+test "a measurement takes a letter, however long its unit" {
+  cars = table_of(
+    "Cars",
+    ["Top speed", "Battery"],
+    [["Alto", "150 km/h", "40 kWh"], ["Brio", "180 km/h", "60 kWh"]],
+  )
+
+  notes = [note_at("Estimated.", 0, 1), note_at("Limited.", 1, 0)]
+  page = annotate(cars, notes)[0]
+  expect marked_texts(page) == ["40 kWh[a]", "180 km/h[b]"]
+  expect legend(page) == ["a Estimated.", "b Limited."]
+  expect annotate(cars, notes, styles: [:numbers]) fails :would_be_exponent(
+    "Estimated.",
+    :cell(Cell { row: 0, column: 1 }),
+  )
+}
+
+test "a digit anywhere makes a number, even for the blank cell after it, but letters don't" {
+  plans = table_of(
+    "2024 plans",
+    ["Seats", "Extras", "Tier"],
+    [["Solo", "5 users", "", "XII"], ["Team", "many", "chat", "top"]],
+  )
+
+  notes = [
+    Note { text: "Draft.", cells: plans.all_cells() },
+    note_at("None yet.", 0, 1),
+    note_at("Old name.", 0, 2),
+  ]
+
+  page = annotate(plans, notes)[0]
+  expect marked_texts(page) == ["2024 plans[a]", "[b]", "XII[1]"]
+  expect legend(page) == ["1 Old name.", "a Draft.", "b None yet."]
+}
