@@ -36,7 +36,7 @@ fn Row.cells_after_numbers(self) -> List<Bool> {
   claim result.size == @cells.size
   claim every column, answer in result { answer == @is_after_number(column) }
   claim every column, answer in result {
-    if ends_in_digit(@cells[column]) { answer }
+    if has_ascii_digit(@cells[column]) { answer }
   }
 
   var answers = List<Bool>(), follows_number = ends_in_number(@heading)
@@ -55,7 +55,7 @@ fn Row.cells_after_numbers(self) -> List<Bool> {
 // punctuation and symbols don't end a number, since "(12)" and "12%" can be squared too.
 fn ends_in_number(text: Str) -> Bool {
   claim result == is_number(text)
-  claim if ends_in_digit(text) { result }
+  claim if has_ascii_digit(text) { result }
   claim if text.size == 0 { not result }
   claim never panics
 
@@ -68,8 +68,8 @@ fn ends_in_number(text: Str) -> Bool {
         has_digit and letters_since + _rest.chars.remaining().count(is_seen_letter) <= 2
       }
 
-    invariant if ends_in_digit(text) {
-      ends_in_digit(_rest) or (_rest.size == 0 and has_digit and letters_since == 0)
+    invariant if has_ascii_digit(text) {
+      has_ascii_digit(_rest) or (_rest.size == 0 and has_digit and letters_since == 0)
     }
 
     if is_numeral(char) {
@@ -91,7 +91,7 @@ spec fn NumberIndex.describes(self, table: Table) -> Bool {
   every place: Place {
     if table.has_place(place) {
       @has(place) == table.is_after_number(place)
-        and if ends_in_digit(table.text_at(place)) { @has(place) }
+        and if has_ascii_digit(table.text_at(place)) { @has(place) }
     }
   }
 }
@@ -126,12 +126,13 @@ spec fn Row.is_unseen_in(self, first: Int, last: Int) -> Bool {
   }
 }
 
-spec fn ends_in_digit(text: Str) -> Bool { text.size > 0 and '0' <= text[text.size - 1] <= '9' }
+spec fn has_ascii_digit(text: Str) -> Bool {
+  any byte in text.bytes { '0' <= byte <= '9' }
+}
 
-// The last digit, in any script, has at most two letters after it.
+// There's a digit, of any script, somewhere in the text.
 spec fn is_number(text: Str) -> Bool {
-  chars = text.chars.remaining()
-  chars.find_last_where(is_figure) is some(last) and chars[last + 1..].count(is_seen_letter) <= 2
+  any char in text.chars.remaining() { is_figure(char) }
 }
 
 spec fn is_figure(char: Char) -> Bool {

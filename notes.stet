@@ -229,7 +229,7 @@ spec fn are_where_it_belongs(table: Table, notes: [Note], text: Str, places: Set
 
 spec fn is_safe(table: Table, style: Style, places: Set<Place>) -> Bool {
   style != :numbers or every place in places {
-    not ends_in_digit(table.text_at(place)) and not table.is_after_number(place)
+    not has_ascii_digit(table.text_at(place)) and not table.is_after_number(place)
   }
 }
 

@@ -94,11 +94,11 @@ spec fn invents_no_note(notes: [Note], page: Page) -> Bool {
   every footnote in page.footnotes { is_used(notes, footnote.text) }
 }
 
-// exponents.stet says what a number is. The test for a final digit doesn't depend on that.
+// exponents.stet says what a number is. The test for 0 to 9 doesn't depend on that.
 spec fn has_no_exponent(table: Table, page: Page) -> Bool {
   every place: Place {
     if page.at(place) is some(marked)
-        and (ends_in_digit(marked.text) or table.is_after_number(place)) {
+        and (has_ascii_digit(marked.text) or table.is_after_number(place)) {
       every marker in marked.markers { marker.style != :numbers }
     }
   }

@@ -56,3 +56,18 @@ test "a digit anywhere makes a number, even for the blank cell after it, but let
   expect marked_texts(page) == ["2024 plans[a]", "[b]", "XII[1]"]
   expect legend(page) == ["1 Old name.", "a Draft.", "b None yet."]
 }
+
+test "no numeric marker follows a digit, whatever is around it" (before: Text, after: Text) {
+  text = "{before}{each("7", "½", "²", "Ⅻ", "٣", "７")}{after}"
+  table = table_of(text, [text, "Other"], [[text, "", "word"], ["Other", text, ""]])
+  cells = each(
+    table.all_cells(),
+    table.column_cells(0),
+    table.row_cells(0),
+    [Cell { row: 0, column: 0 }],
+    [Cell { row: 1, column: 0 }],
+    [Cell { row: 1, column: 1 }],
+  )
+
+  expect legend(annotate(table, [Note { text: "Note.", cells }])[0]) == ["a Note."]
+}
