@@ -1,7 +1,6 @@
 # Notes
 
 ## Open questions
-- **Should a number with a longer unit, or one that's written in letters, count as a number?** We say no, so "100 km/h", "5 kWh", "3 million" and "十二" can take a numeric marker, and "100 km/h²" reads as an exponent. The alternative is to count any text that has a digit. That would give "2024 GDP" a letter too, and refuse more tables that allow only numbers.
 - **Should right-to-left text be kept safe in a left-to-right page?** We judge text in the order that it's read, and leave the direction to the caller's page. In a left-to-right one, Hebrew for "5 users" is shown with its marker between the 5 and the word. The alternatives are to count any text that has a digit, or to give each cell a direction of its own.
 - **Is a column "whole" on one page, or in the whole table?** We take the whole table, so the title and the column headings read the same on every page. A note on just one page's part of a column stays on its cells.
 - **What if numbers are the only style, and a marker has to follow a number?** We refuse the table and name the place. We don't use a style that wasn't offered, or move the marker to a narrower place.
@@ -14,12 +13,12 @@
 2. A note that covers a whole row, a whole column or the whole table is marked on that heading or the title, and not on each cell.
 3. Every marker on a page is explained on that page, and the page explains no others.
 4. A note keeps the same marker on every page, and no other note has it.
-5. A numeric marker never follows a number.
+5. A numeric marker never follows text that has a digit in it.
 6. Markers are handed out in reading order.
 7. Every row of my table comes out once, in order, with its text unchanged.
 
 ## Other rules
-- Text counts as a number if its last digit, in any script, has at most two letters after it. So "12%", "(12)", "3½", "Q1" and "5 km" count, and "2024 GDP" and "5 users" don't. Nor does a number that's written in letters, such as "XII" or "十二".
+- A digit is any character that Unicode classes as a number, so "½", "²" and the single character "Ⅻ" are digits too.
 - A blank cell counts as a number if the nearest text to its left does.
 - Text is blank if it has only spaces and invisible characters. Other control characters are drawn, so they aren't blank.
 - A blank title or heading never carries a marker. The note goes to the next widest place, trying columns before rows.

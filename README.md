@@ -54,11 +54,12 @@ Team    120[a]  phone
 
 - **Rows and columns** count from 0, without the headings. A page break is the row that starts a new page.
 - **Styles** are `:numbers` (1, 2), `:letters` (a to z, then aa) and `:symbols` (`* † ‡ § ‖ ¶`, then doubled). List those that you allow, best first. The default is `[:numbers, :letters]`. A note takes the first one that's safe everywhere that it's marked.
+- **Text counts as a number** if it has a digit anywhere, in any script, as "180 km/h", "2024 GDP" and "5 users" do. Text with no digit, such as "XII", "十二" or "Area (km)", can still take a numeric marker. If that would mislead, leave `:numbers` out of the styles.
 - **Notes with exactly the same text** are one note, so you can attach a caveat one value at a time.
 - **Right-to-left text** needs its HTML inside an element with `dir="rtl"`, or a marker may be shown beside a number that starts its cell.
 - **`annotate` fails** with a `Refusal` if a row has the wrong number of cells, a note is blank, or a cell or a page break is outside the table. It also fails if a note has no style that it can use, as when numbers are the only style and its marker would follow a number.
 
-NOTES.md has the finer rules, such as what counts as a number.
+NOTES.md has the finer rules, such as what counts as a digit.
 
 ## What's proved
 These hold for the pages that `annotate` returns, whatever it's given. promises.stet has their exact terms.
@@ -67,7 +68,7 @@ These hold for the pages that `annotate` returns, whatever it's given. promises.
 - Every marker on a page is explained on that page, once, and the page explains no others. Every footnote is one of your notes, and no marker is at one place twice.
 - A note has the same marker on every page, and no other note has it.
 - Each style's markers first appear in reading order, with none skipped.
-- No numeric marker is on a number, or in a blank cell that comes after one in its row. "Number" and "blank" mean what NOTES.md says, and exponents.stet and tables.stet have the exact terms.
+- No numeric marker is on text that has a digit, or in a blank cell whose nearest text on the left has one. "Digit" and "blank" mean what NOTES.md says, and exponents.stet and tables.stet have the exact terms.
 - A note takes the first of your styles that's safe everywhere that it's marked.
 - The pages have every row once, in order, with its text and alignment unchanged. They break just where you asked, and none is empty unless the table is.
 - It refuses the input that's listed above, and no other. So if letters or symbols are allowed, it only refuses malformed input.
@@ -79,7 +80,7 @@ These are proved too:
 
 ## Where the proofs stop
 - **They end at the pages as data.** Drawing them is only tested, and a `Page` that you've edited isn't covered.
-- **They trust Stet's Unicode tables** to say which characters are digits, letters, spaces or invisible. Whether NOTES.md's idea of a number matches your readers' is a judgment: "100 km/h" and "XII" don't count, so they can take a numeric marker. If your table has such values, leave `:numbers` out of its styles.
+- **They trust Stet's Unicode tables** to say which characters are digits, spaces or invisible.
 - **They cover the calls that return.** Indexes and arithmetic that aren't proved safe are checked at run time, and so is that each note has a place and each marker has a note. Drawing a `Page` that you've edited panics if a heading is left without its cells or its alignment.
 
 ## What's only tested

@@ -2,9 +2,6 @@
 
 part of tablenotes
 
-// This is enough for the m, km, ft and bn of "5 km", which a raised 2 would turn into an area.
-const longest_unit = 2
-
 // Says whether a marker at each place would come after a number. The table is read once to make
 // this, however many notes ask about a place, or about the blank cells that follow it.
 type NumberIndex { title: Bool, columns: List<Bool>, rows: List<Bool>, cells: List<List<Bool>> }
@@ -13,9 +10,9 @@ fn NumberIndex.of(table: Table) -> NumberIndex {
   claim result.describes(table)
 
   NumberIndex {
-    title: ends_in_number(table.title),
-    columns: table.columns.map(column => ends_in_number(column.heading)),
-    rows: table.rows.map(row => ends_in_number(row.heading)),
+    title: has_digit(table.title),
+    columns: table.columns.map(column => has_digit(column.heading)),
+    rows: table.rows.map(row => has_digit(row.heading)),
     cells: table.rows.map(row => row.cells_after_numbers()),
   }
 }
@@ -39,48 +36,33 @@ fn Row.cells_after_numbers(self) -> List<Bool> {
     if has_ascii_digit(@cells[column]) { answer }
   }
 
-  var answers = List<Bool>(), follows_number = ends_in_number(@heading)
+  var answers = List<Bool>(), follows_number = has_digit(@heading)
   for at, cell in @cells {
     invariant answers.size == at
     invariant follows_number == if at == 0 { is_number(@heading) } else { @is_after_number(at - 1) }
 
-    follows_number = ends_in_number(cell) or (follows_number and looks_blank(cell))
+    follows_number = has_digit(cell) or (follows_number and looks_blank(cell))
     answers.push(follows_number)
   }
 
   answers
 }
 
-// Whether the text ends in a digit of any script, perhaps with a short unit after it. Spaces,
-// punctuation and symbols don't end a number, since "(12)" and "12%" can be squared too.
-fn ends_in_number(text: Str) -> Bool {
+// Wherever the digit is, what follows it may be a unit, as in "180 km/h" or "3 million".
+fn has_digit(text: Str) -> Bool {
   claim result == is_number(text)
   claim if has_ascii_digit(text) { result }
   claim if text.size == 0 { not result }
   claim never panics
 
-  var has_digit = false, letters_since = 0
   for char in text.chars {
-    invariant is_number(text)
-      == if _rest.chars.remaining().any(is_figure) {
-        is_number(_rest)
-      } else {
-        has_digit and letters_since + _rest.chars.remaining().count(is_seen_letter) <= 2
-      }
+    invariant is_number(text) == is_number(_rest)
+    invariant if has_ascii_digit(text) { has_ascii_digit(_rest) }
 
-    invariant if has_ascii_digit(text) {
-      has_ascii_digit(_rest) or (_rest.size == 0 and has_digit and letters_since == 0)
-    }
-
-    if is_numeral(char) {
-      has_digit = true
-      letters_since = 0
-    } else if unicode.is_letter(char) and not unicode.is_default_ignorable(char) {
-      letters_since += 1
-    }
+    if is_numeral(char) { return true }
   }
 
-  has_digit and letters_since <= longest_unit
+  false
 }
 
 fn is_numeral(char: Char) -> Bool {
@@ -137,8 +119,4 @@ spec fn is_number(text: Str) -> Bool {
 
 spec fn is_figure(char: Char) -> Bool {
   '0' <= char <= '9' or unicode.category(char) is :decimal_number | :letter_number | :other_number
-}
-
-spec fn is_seen_letter(char: Char) -> Bool {
-  unicode.is_letter(char) and not unicode.is_default_ignorable(char)
 }

@@ -1,21 +1,24 @@
 import ./samples { at }
 
 test "numbers are found in any script" {
-  expect ends_in_number(
-    each("7", "-1,204.50", "Q3 2024", "3½", "m²", "Ⅻ", "١٢٣", "१२", "１２", "𝟗")
-  )
+  expect has_digit(each("7", "-1,204.50", "Q3 2024", "3½", "m²", "Ⅻ", "١٢٣", "१२", "１２", "𝟗"))
 }
 
 test "spaces, punctuation and symbols don't end a number" {
-  expect ends_in_number(each("12 ", "12\u{200b}", "12.", "12%", "(12)", "12 €"))
+  expect has_digit(each("12 ", "12\u{200b}", "12.", "12%", "(12)", "12 €"))
 }
 
-test "a short unit is part of its number" {
-  expect ends_in_number(each("5 m", "12 km", "3.2M", "$4bn", "9 m/s", "20 °C", "2024年"))
+test "a unit is part of its number" {
+  expect has_digit(each("5 m", "12 km", "3.2M", "$4bn", "9 m/s", "20 °C", "2024年"))
+}
+
+test "so are words, however many" {
+  expect has_digit(each("40 kWh", "180 km/h", "3 million", "2024 GDP", "5 users", "top 10 firms"))
 }
 
 test "words and signs aren't numbers" {
-  expect not ends_in_number(each("", "Yes", "m", "n/a", "—", "✓", "2024 GDP", "5 users", "Москва"))
+  expect not has_digit(each("", "Yes", "m", "n/a", "—", "✓", "Москва"))
+  expect not has_digit(each("XII", "十二", "Area (km)"))
 }
 
 test "each place is judged by its own text, and a blank cell by the text on its left" {

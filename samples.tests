@@ -5,7 +5,7 @@ pub fn at(row: Int, column: Int) -> Cell { Cell { row, column } }
 
 pub fn note(text: Str, cells: [Cell]) -> Note { Note { text, cells } }
 
-// A table with a title and headings, in which no text ends in a number.
+// A table with a title and headings, in which no text has a digit.
 pub fn wordy_table(rows: Size, columns: Size) -> Table {
   Table {
     title: "Plans",
