@@ -71,3 +71,52 @@ test "no numeric marker follows a digit, whatever is around it" (before: Text, a
 
   expect legend(annotate(table, [Note { text: "Note.", cells }])[0]) == ["a Note."]
 }
+
+fn wages(tenure_effect: Str) -> Table {
+  table_of(
+    "Wages",
+    ["Effect", "Error"],
+    [["Age", "0.05", "0.02"], ["Tenure", tenure_effect, "0.09"]],
+  )
+}
+
+test "a significance star isn't a marker, even on a page that has none" {
+  notes = [note_at("Imputed.", 0, 0), note_at("Rounded.", 1, 1)]
+  pages = annotate(wages("0.31**"), notes, [1], [:symbols])
+  expect pages.map(marked_texts) == [["0.05[†]"], ["0.09[‡]"]]
+  expect pages.map(legend) == [["† Imputed."], ["‡ Rounded."]]
+  expect pages[0].rows[0].cells[0].to_html().text() == "0.05<sup>†</sup>"
+}
+
+test "a star in a note's text can still be a marker" {
+  notes = [note_at(each("Imputed.", "Imputed, see *."), 0, 0), note_at("Rounded.", 1, 1)]
+  pages = annotate(wages("0.31"), notes, [1], [:symbols])
+  expect pages.map(marked_texts) == [["0.05[*]"], ["0.09[†]"]]
+}
+
+test "the symbols that the table doesn't have go in order, and are then doubled" {
+  var trial = table_of("Trial", ["Dose*", "Result"], [["A", "low", "good"], ["B", "high", "poor"]])
+  trial.corner = "Arm†"
+  notes = ["E.", "D.", "C.", "B.", "A."].map(text => note_at(text, 0, 0))
+  page = annotate(trial, notes, styles: [:symbols])[0]
+  expect marked_texts(page) == ["low[‡,§,‖,¶,‡‡]"]
+  expect legend(page) == ["‡ E.", "§ D.", "‖ C.", "¶ B.", "‡‡ A."]
+}
+
+fn trees_with_every_symbol() -> Table {
+  table_of("Key * † ‡ § ‖ ¶", ["Size", "Kind"], [["A", "12", "oak"], ["B", "15", "ash"]])
+}
+
+test "if the table has every symbol, a note takes the next style that's safe" {
+  notes = [note_at("Guessed.", 0, 0), note_at("Local.", 0, 1)]
+  page = annotate(trees_with_every_symbol(), notes, styles: [:symbols, :numbers, :letters])[0]
+  expect marked_texts(page) == ["12[a]", "oak[1]"]
+  expect legend(page) == ["1 Local.", "a Guessed."]
+}
+
+test "if the table has every symbol, only a note with no other safe style is refused" {
+  trees = trees_with_every_symbol()
+  notes = [note_at("Guessed.", 0, 0), note_at("Local.", 0, 1)]
+  expect annotate(trees, notes, styles: [:symbols, :numbers]) fails _
+  expect annotate(trees, [], styles: [:symbols])[0].footnotes.is_empty()
+}
