@@ -104,6 +104,26 @@ spec fn has_no_exponent(table: Table, page: Page) -> Bool {
   }
 }
 
+// This judges a marker by how it's spelled, whatever its style and its ordinal.
+spec fn borrows_no_symbol(table: Table, page: Page) -> Bool {
+  every footnote in page.footnotes { stands_out(table, footnote.marker) }
+}
+
+spec fn stands_out(table: Table, marker: Marker) -> Bool {
+  every index in 0..6 {
+    if table.mentions(symbol(index)) { not marker.spelling().contains(symbol(index)) }
+  }
+}
+
+spec fn Table.mentions(self, part: Str) -> Bool {
+  @title.contains(part)
+    or @corner.contains(part)
+    or (any column in @columns { column.heading.contains(part) })
+    or any row in @rows {
+      row.heading.contains(part) or any cell in row.cells { cell.contains(part) }
+    }
+}
+
 spec fn has_best_styles(table: Table, notes: [Note], styles: [Style], page: Page) -> Bool {
   every footnote in page.footnotes {
     best_style(styles, is_ever_after_number(table, notes, footnote.text)) == footnote.marker.style

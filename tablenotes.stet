@@ -52,6 +52,10 @@ pub fn annotate(
   }
 
   claim if succeeds {
+    every page in result { borrows_no_symbol(table, page) }
+  }
+
+  claim if succeeds {
     every page in result { has_best_styles(table, notes, styles, page) }
   }
 

@@ -4,8 +4,8 @@ import tablenotes { Align, Column, Note, Row, Table }
 
 // A test knows what kind of text it has from these lists, and doesn't ask the package.
 pub const blanks: List<Text> = ["", " ", "\u{a0}"]
-pub const numbers: List<Text> = ["12", "3.5%", "5 km", "١٢", "180 km/h", "5 users"]
-const words: List<Text> = ["word", "n/a", "XII", "<b>&"]
+pub const numbers: List<Text> = ["12", "3.5%", "5 km", "١٢", "180 km/h", "5 users", "0.05*"]
+const words: List<Text> = ["word", "n/a", "XII", "<b>&", "Arm‡", "†‡§‖¶"]
 
 fn random_text() -> Text {
   match Sim.below(3) {

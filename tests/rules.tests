@@ -85,14 +85,29 @@ fn is_inside(place: Place, wider: Place) -> Bool {
   }
 }
 
+// Lists the symbols that a reader sees nowhere in the table's own text.
+fn free_symbols(pages: [Page]) -> List<Text> {
+  texts = pages.flat_map(page => [page.corner] + spots(page).map(spot => spot.marked.text))
+  all: List<Text> = ["*", "†", "‡", "§", "‖", "¶"]
+  all.filter(symbol => not texts.any(text => text.contains(symbol)))
+}
+
 fn expect_markers_in_order(pages: [Page], styles: [Style]) {
+  free = free_symbols(pages)
   var seen = Map<Marker, Text>(), follows_number = Set<Marker>()
   for page in pages {
     for spot in spots(page) {
       expect Set.of(spot.marked.markers).size == spot.marked.markers.size
       for marker in spot.marked.markers {
         if not seen.has(marker) {
-          expect marker.ordinal == seen.count((other, _) => other.style == marker.style) + 1
+          earlier = seen.count((other, _) => other.style == marker.style)
+          if marker.style == :symbols {
+            expect not free.is_empty()
+            expect marker.text() == free[earlier % free.size].repeat(earlier / free.size + 1)
+          } else {
+            expect marker.ordinal == earlier + 1
+          }
+
           seen[marker] = explanation(page, marker)
         }
 
@@ -107,7 +122,12 @@ fn expect_markers_in_order(pages: [Page], styles: [Style]) {
 
   expect Set.of(seen.values()).size == seen.size
   for marker, _ in seen {
-    safe = styles.filter(style => style != :numbers or not follows_number.has(marker))
+    safe = styles.filter(style => match style {
+      :numbers => not follows_number.has(marker)
+      :letters => true
+      :symbols => not free.is_empty()
+    })
+
     expect safe.first() == marker.style
   }
 }
@@ -214,4 +234,30 @@ test "the rules hold for every set of cells in a table of three by three" {
     cells = table.all_cells().filter(cell => ((bits >> (cell.row * 3 + cell.column)) & 1) == 1)
     expect_every_rule(table, [Note { text: "note", cells }], [1], [:numbers, :symbols])
   }
+}
+
+test "the rules hold whichever symbols the table has, and wherever it has them" {
+  var table = Table {
+    title: "word",
+    columns: List.filled(2, Column { heading: "word" }),
+    rows: List.filled(2, Row { heading: "word", cells: ["word", "12"] }),
+  }
+
+  bits = each(0..64)
+  var text = "a"
+  for at, symbol in "*†‡§‖¶".char_list() {
+    if ((bits >> at) & 1) == 1 { text.add("{symbol}z") }
+  }
+
+  match each("title", "corner", "column's heading", "row's heading", "cell") {
+    "title" => table.title = text
+    "corner" => table.corner = text
+    "column's heading" => table.columns[1].heading = text
+    "row's heading" => table.rows[1].heading = text
+    else => table.rows[1].cells[0] = text
+  }
+
+  notes =
+    List.filled_by(13, at => Note { text: "note *{at}", cells: [Cell { row: 0, column: at % 2 }] })
+  expect_every_rule(table, notes, [1], [:symbols, :numbers, :letters])
 }
