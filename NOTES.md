@@ -6,7 +6,6 @@
 - **What if numbers are the only style, and a marker has to follow a number?** We refuse the table and name the place. We don't use a style that wasn't offered, or move the marker to a narrower place.
 - **Are two notes with the same text one note?** We say yes, since a reader can't tell them apart. They share a marker, and are lifted together. But the texts have to match exactly, so "Revised." with and without a space after it makes two footnotes that read alike. The alternative is to ignore spacing, and how accents are encoded.
 - **Can a page break fall between columns?** We say no. Every page has all the columns.
-- **What if the caller's own text looks like a marker?** We leave it unchanged. So in plain text, a cell that says "x[1]" can't be told from "x" with the marker 1. In HTML, the same goes for "x¹", and "0.05*" with the marker * reads as "0.05**". The alternative is to refuse such a table, or to skip the markers that it seems to use.
 
 ## What must always hold
 1. A note's markers cover exactly the cells that I attached it to.
@@ -16,6 +15,7 @@
 5. A numeric marker never follows text that has a digit in it.
 6. Markers are handed out in reading order.
 7. Every row of my table comes out once, in order, with its text unchanged.
+8. No marker uses a symbol that's in my table's own text.
 
 ## Other rules
 - A digit is any character that Unicode classes as a number, so "½", "²" and the single character "Ⅻ" are digits too.
@@ -23,6 +23,7 @@
 - Text is blank if it has only spaces and invisible characters. Other control characters are drawn, so they aren't blank.
 - A blank title or heading never carries a marker. The note goes to the next widest place, trying columns before rows.
 - Reading order is the title, the columns' headings, and then each row from its heading. Notes that start at the same place keep the caller's order.
+- Only the symbol itself keeps it from being a marker. A character that looks like it, such as "∗" (U+2217) or "||", doesn't.
 - Each style has its own count. Markers and footnotes are listed as numbers, then letters, then symbols.
 - A note on no cells is left out, and takes no marker.
 - Page breaks may be in any order. One that's repeated, or at either end of the table, makes no empty page. A table with no rows has one page.

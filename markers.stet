@@ -7,7 +7,8 @@ pub type Style = numbers | letters | symbols
 
 pub type Ordinal = Int where it >= 1
 
-// A marker is its style's first, second or later one, so that "c" is letters' third.
+// A marker is its style's first, second or later one, so that "c" is letters' third. "†" is always
+// symbols' second, even in a table that can't use "*".
 pub data Marker { style: Style, ordinal: Ordinal }
 
 const symbols: List<Text> = ["*", "†", "‡", "§", "‖", "¶"]

@@ -11,16 +11,17 @@ data MarkedNote { text: Text, places: Set<Place>, marker: Marker }
 
 // Returns the notes that are on at least one cell, in reading order.
 fn mark_notes(table: Table, notes: [Note], styles: [Style]) -> List<MarkedNote> {
-  claim if styles.any(style => style != :numbers) { succeeds == notes_fit(table, notes) }
+  claim if can_mark_anything(table, styles) { succeeds == notes_fit(table, notes) }
   claim succeeds == (notes_fit(table, notes) and all_have_styles(table, notes, styles))
   claim if succeeds { are_marked(table, notes, result) }
   claim if succeeds {
     every note in result {
-      best_style(styles, is_ever_after_number(table, notes, note.text)) == note.marker.style
+      best_style(styles, is_ever_after_number(table, notes, note.text), table.has_free_symbol())
+        == note.marker.style
     }
   }
 
-  claim if succeeds { follow_reading_order(result) }
+  claim if succeeds { follow_reading_order(table, result) }
   claim if succeeds {
     every note in result { is_used(notes, note.text) }
   }
@@ -130,23 +131,24 @@ fn first_position(places: Set<Place>) -> (Int, Int) {
   places.map(place => place.reading_position()).min() else panic("a note has at least one place")
 }
 
-// Each style has its own count, so that none of them has gaps.
+// Each style has its own count, so the only gaps are the symbols that aren't free.
 fn assign_markers(table: Table, notes: [LiftedNote], styles: [Style]) -> List<MarkedNote> {
   proved require every note in notes {
     every place in note.places { table.has_place(place) }
   }
 
   claim succeeds == every note in notes {
-    best_style(styles, has_hazard(table, note.places)) is not none
+    best_style(styles, has_hazard(table, note.places), table.has_free_symbol()) is not none
   }
 
   claim if succeeds {
     every note in result {
-      best_style(styles, has_hazard(table, note.places)) == note.marker.style
+      best_style(styles, has_hazard(table, note.places), table.has_free_symbol())
+        == note.marker.style
     }
   }
 
-  claim if styles.any(style => style != :numbers) { succeeds }
+  claim if can_mark_anything(table, styles) { succeeds }
   claim if succeeds {
     result.size == notes.size and every i, note in result {
       note.text == notes[i].text and identical(note.places, notes[i].places)
@@ -154,28 +156,32 @@ fn assign_markers(table: Table, notes: [LiftedNote], styles: [Style]) -> List<Ma
   }
 
   claim if succeeds {
-    every note in result { is_safe(table, note.marker.style, note.places) }
+    every note in result { is_safe(table, note.marker, note.places) }
   }
 
   claim if succeeds { have_different_markers(result) }
-  claim if succeeds { count_up(result) }
+  claim if succeeds { count_up(table, result) }
 
   numbers = NumberIndex.of(table)
-  var marked = List<MarkedNote>(), counts = Map<Style, Size>()
+  free_symbols = if styles.has(:symbols) { table.free_symbols() } else { Set<Int>() }
+  var marked = List<MarkedNote>(), ordinals = Map<Style, Size>()
   for index, note in notes {
     invariant marked.size == index
 
     invariant every done in marked {
-      done.marker.ordinal <= (counts.get(done.marker.style) else 0)
+      done.marker.ordinal <= (ordinals.get(done.marker.style) else 0)
     }
 
-    invariant every style, count in counts {
-      any done in marked { done.marker.style == style and done.marker.ordinal == count }
+    invariant every marker: Marker {
+      if table.allows(marker) and marker.ordinal <= (ordinals.get(marker.style) else 0) {
+        any done in marked { done.marker == marker }
+      }
     }
 
-    style = choose_style(numbers, note, styles)
-    ordinal = (counts.get(style) else 0) + 1
-    counts[style] = ordinal
+    style = choose_style(numbers, not free_symbols.is_empty(), note, styles)
+    latest = ordinals.get(style) else 0
+    ordinal = if style == :symbols { next_free_symbol(free_symbols, latest) } else { latest + 1 }
+    ordinals[style] = ordinal
     marked.push(MarkedNote {
       text: note.text,
       places: note.places,
@@ -187,19 +193,30 @@ fn assign_markers(table: Table, notes: [LiftedNote], styles: [Style]) -> List<Ma
 }
 
 // A note has one marker, so a single place that follows a number rules numbers out for all of them.
-fn choose_style(numbers: NumberIndex, note: LiftedNote, styles: [Style]) -> Style {
-  spec best = best_style(styles, any place in note.places { numbers.has(place) })
+fn choose_style(
+  numbers: NumberIndex,
+  has_free_symbol: Bool,
+  note: LiftedNote,
+  styles: [Style],
+) -> Style {
+  spec best = best_style(styles, any place in note.places { numbers.has(place) }, has_free_symbol)
 
   claim if succeeds { best == result } else { best is none }
-  claim if styles.any(style => style != :numbers) { succeeds }
 
-  preferred = styles.first() else fail Refusal.no_styles
-  if preferred != :numbers { return preferred }
+  if styles.is_empty() { fail Refusal.no_styles }
 
-  hazard =
-    note.places.keys().first_where(place => numbers.follows_number(place)) else return :numbers
-  styles.first_where(style => style != :numbers)
-    else fail Refusal.would_be_exponent(note.text, hazard)
+  hazard = note.places.keys().first_where(place => numbers.follows_number(place))
+  for style in styles {
+    if style == :numbers and hazard is not none { continue }
+    if style == :symbols and not has_free_symbol { continue }
+    return style
+  }
+
+  if hazard is some(place) and not styles.has(:symbols) {
+    fail Refusal.would_be_exponent(note.text, place)
+  }
+
+  fail Refusal.no_free_symbol(note.text, hazard)
 }
 
 spec fn is_merged(table: Table, notes: [Note], merged: Map<Text, Set<Cell>>) -> Bool {
@@ -227,10 +244,13 @@ spec fn are_where_it_belongs(table: Table, notes: [Note], text: Str, places: Set
   every place: Place { places.has(place) == belongs_at(table, notes, text, place) }
 }
 
-spec fn is_safe(table: Table, style: Style, places: Set<Place>) -> Bool {
-  style != :numbers or every place in places {
-    not has_ascii_digit(table.text_at(place)) and not table.is_after_number(place)
-  }
+spec fn is_safe(table: Table, marker: Marker, places: Set<Place>) -> Bool {
+  table.allows(marker)
+    and if marker.style == :numbers {
+      every place in places {
+        not has_ascii_digit(table.text_at(place)) and not table.is_after_number(place)
+      }
+    }
 }
 
 spec fn has_hazard(table: Table, places: Set<Place>) -> Bool {
@@ -265,23 +285,31 @@ spec fn starts_no_later(first: Set<Place>, second: Set<Place>) -> Bool {
   }
 }
 
-spec fn count_up(notes: [MarkedNote]) -> Bool {
+spec fn count_up(table: Table, notes: [MarkedNote]) -> Bool {
   every j, note in notes {
-    note.marker.ordinal == 1 or any i in 0..j { note.marker.is_next_after(notes[i].marker) }
+    every previous: Marker {
+      if previous.is_due_before(table, note.marker) {
+        any i in 0..j { notes[i].marker == previous }
+      }
+    }
   }
 }
 
-spec fn follow_reading_order(notes: [MarkedNote]) -> Bool {
+spec fn follow_reading_order(table: Table, notes: [MarkedNote]) -> Bool {
   every note in notes {
-    note.marker.ordinal == 1 or any previous in notes {
-      note.marker.is_next_after(previous.marker) and starts_no_later(previous.places, note.places)
+    every previous: Marker {
+      if previous.is_due_before(table, note.marker) {
+        any other in notes {
+          other.marker == previous and starts_no_later(other.places, note.places)
+        }
+      }
     }
   }
 }
 
 spec fn are_marked(table: Table, notes: [Note], marked: [MarkedNote]) -> Bool {
   (every note in marked { is_placed(table, notes, note.text, note.places) })
-    and (every note in marked { is_safe(table, note.marker.style, note.places) })
+    and (every note in marked { is_safe(table, note.marker, note.places) })
     and (every note in notes {
       note.cells.is_empty() or any other in marked { other.text == note.text }
     })

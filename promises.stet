@@ -126,19 +126,29 @@ spec fn Table.mentions(self, part: Str) -> Bool {
 
 spec fn has_best_styles(table: Table, notes: [Note], styles: [Style], page: Page) -> Bool {
   every footnote in page.footnotes {
-    best_style(styles, is_ever_after_number(table, notes, footnote.text)) == footnote.marker.style
+    best_style(styles, is_ever_after_number(table, notes, footnote.text), table.has_free_symbol())
+      == footnote.marker.style
   }
 }
 
 spec fn all_have_styles(table: Table, notes: [Note], styles: [Style]) -> Bool {
   every note in notes {
     note.cells.is_empty()
-      or best_style(styles, is_ever_after_number(table, notes, note.text)) is not none
+      or best_style(styles, is_ever_after_number(table, notes, note.text), table.has_free_symbol())
+        is not none
   }
 }
 
-spec fn best_style(styles: [Style], is_after_number: Bool) -> Style? {
-  if is_after_number { styles.first_where(style => style != :numbers) } else { styles.first() }
+spec fn best_style(styles: [Style], is_after_number: Bool, has_free_symbol: Bool) -> Style? {
+  styles.first_where(style => match style {
+    :numbers => not is_after_number
+    :letters => true
+    :symbols => has_free_symbol
+  })
+}
+
+spec fn can_mark_anything(table: Table, styles: [Style]) -> Bool {
+  styles.has(:letters) or (styles.has(:symbols) and table.has_free_symbol())
 }
 
 spec fn is_ever_after_number(table: Table, notes: [Note], text: Str) -> Bool {
@@ -170,32 +180,33 @@ spec fn keep_their_markers(pages: [Page]) -> Bool {
   }
 }
 
-// A reader never meets a style's third marker before its second, so none is skipped either.
-spec fn are_in_reading_order(pages: [Page]) -> Bool {
+// A reader never meets a style's third marker before its second, so none is skipped either, unless
+// its symbol is in the table's own text.
+spec fn are_in_reading_order(table: Table, pages: [Page]) -> Bool {
   every page in pages {
     every place: Place {
       every marker: Marker {
-        if page.has_marker(place, marker) and marker.ordinal > 1 {
-          is_preceded(pages, place, marker)
+        every previous: Marker {
+          if page.has_marker(place, marker) and previous.is_due_before(table, marker) {
+            is_met_by(pages, place, previous)
+          }
         }
       }
     }
   }
 }
 
-// Whether the marker before this one, in its style, is at this place or an earlier one.
-spec fn is_preceded(pages: [Page], place: Place, marker: Marker) -> Bool {
+// Whether the marker is at this place or an earlier one.
+spec fn is_met_by(pages: [Page], place: Place, marker: Marker) -> Bool {
   any page in pages {
     any earlier: Place {
-      not place.is_read_before(earlier) and any previous: Marker {
-        page.has_marker(earlier, previous) and marker.is_next_after(previous)
-      }
+      not place.is_read_before(earlier) and page.has_marker(earlier, marker)
     }
   }
 }
 
-spec fn Marker.is_next_after(self, previous: Marker) -> Bool {
-  @style == previous.style and @ordinal == previous.ordinal + 1
+spec fn Marker.is_due_before(self, table: Table, later: Marker) -> Bool {
+  @style == later.style and @ordinal < later.ordinal and table.allows(self)
 }
 
 spec fn Place.is_read_before(self, other: Place) -> Bool {

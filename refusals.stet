@@ -11,6 +11,9 @@ pub type Refusal =
   | no_styles
   // Numbers are the only style, and this note has to be marked at a place that follows a number.
   | would_be_exponent(Text, Place)
+  // The table's own text has every symbol, and none of the other styles is safe for this note. If
+  // there's a place, it's one of the note's that follows a number.
+  | no_free_symbol(Text, Place?)
 
 pub Refusal is Shown {
   fn text(self) -> Text {
@@ -21,6 +24,8 @@ pub Refusal is Shown {
       :cell_outside_table(note, cell) => "note {note} is on {Place.cell(cell)}, outside the table"
       :no_styles => "no marker style is available"
       :would_be_exponent(note, place) => "the note \"{note}\" needs letters or symbols, since a numeric marker on {place} could be read as an exponent"
+      :no_free_symbol(note, none) => "the note \"{note}\" needs numbers or letters, since every symbol is already in the table's own text"
+      :no_free_symbol(note, some(place)) => "the note \"{note}\" needs letters, since every symbol is already in the table's own text, and a numeric marker on {place} could be read as an exponent"
     }
   }
 }

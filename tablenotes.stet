@@ -6,8 +6,8 @@ pub module
 import markup
 import unicode
 
-part tables, notes, refusals, lifting, exponents, markers, pages, plain_text, html_output
-part promises, proofs/pages, proofs/reading_order, proofs/markers
+part tables, notes, refusals, lifting, exponents, free_symbols, markers, pages
+part plain_text, html_output, promises, proofs/pages, proofs/reading_order, proofs/markers
 
 // Marks the table with its notes, and returns its pages, of which there's at least one.
 //
@@ -64,7 +64,7 @@ pub fn annotate(
   }
 
   claim if succeeds { keep_their_markers(result) }
-  claim if succeeds { are_in_reading_order(result) }
+  claim if succeeds { are_in_reading_order(table, result) }
   claim if succeeds {
     hold_the_table(table, result)
       and break_at(table, page_breaks, result)
@@ -74,8 +74,8 @@ pub fn annotate(
   claim succeeds
     == (is_well_formed(table, notes, page_breaks) and all_have_styles(table, notes, styles))
 
-  // Given a style besides numbers, it refuses just the input that's malformed.
-  claim if styles.any(style => style != :numbers) {
+  // Given letters, or a symbol that's free, it refuses just the input that's malformed.
+  claim if can_mark_anything(table, styles) {
     succeeds == is_well_formed(table, notes, page_breaks)
   }
 
@@ -108,6 +108,10 @@ pub fn annotate(
 
   prove every page in pages { has_no_exponent(table, page) } by {
     shown_notes_are_safe(table, notes, marked, page)
+  }
+
+  prove every page in pages { borrows_no_symbol(table, page) } by {
+    shown_notes_stand_out(table, notes, marked, page)
   }
 
   proof shown_notes_are_in_order(table, notes, marked, pages)

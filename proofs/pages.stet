@@ -150,3 +150,12 @@ proof fn shown_notes_are_safe(table: Table, notes: [Note], marked: [MarkedNote],
     and is_cut_from(table, page)
   claim has_no_exponent(table, page)
 }
+
+proof fn shown_notes_stand_out(table: Table, notes: [Note], marked: [MarkedNote], page: Page) {
+  require are_marked(table, notes, marked) and shows_notes(page, marked)
+  claim borrows_no_symbol(table, page)
+
+  prove every note in marked { stands_out(table, note.marker) } by {
+    allowed_markers_stand_out(table, note.marker)
+  }
+}

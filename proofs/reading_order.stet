@@ -32,10 +32,10 @@ proof fn shown_notes_are_in_order(
   pages: [Page],
 ) {
   require are_marked(table, notes, marked)
-    and follow_reading_order(marked)
+    and follow_reading_order(table, marked)
     and hold_the_table(table, pages)
   require every page in pages { shows_notes(page, marked) }
-  claim are_in_reading_order(pages)
+  claim are_in_reading_order(table, pages)
 
   prove every note in marked {
     every place in note.places {

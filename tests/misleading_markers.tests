@@ -117,6 +117,12 @@ test "if the table has every symbol, a note takes the next style that's safe" {
 test "if the table has every symbol, only a note with no other safe style is refused" {
   trees = trees_with_every_symbol()
   notes = [note_at("Guessed.", 0, 0), note_at("Local.", 0, 1)]
-  expect annotate(trees, notes, styles: [:symbols, :numbers]) fails _
+  expect annotate(trees, notes, styles: [:symbols, :numbers]) fails :no_free_symbol(
+    "Guessed.",
+    some(:cell(Cell { row: 0, column: 0 })),
+  )
+  expect annotate(trees, notes[1..], styles: [:symbols]) fails :no_free_symbol("Local.", none)
+  expect annotate(trees, notes, styles: [:numbers]) fails :would_be_exponent("Guessed.", _)
+  expect legend(annotate(trees, notes[1..], styles: [:symbols, :numbers])[0]) == ["1 Local."]
   expect annotate(trees, [], styles: [:symbols])[0].footnotes.is_empty()
 }
