@@ -126,3 +126,39 @@ test "if the table has every symbol, only a note with no other safe style is ref
   expect legend(annotate(trees, notes[1..], styles: [:symbols, :numbers])[0]) == ["1 Local."]
   expect annotate(trees, [], styles: [:symbols])[0].footnotes.is_empty()
 }
+
+fn output() -> Table {
+  table_of("Output", ["Tonnes", "Grade"], [["North", "12", "good"], ["South", "15", "fair"]])
+}
+
+test "notes that differ only in their spacing are one note, written as the first of them is" {
+  notes = [
+    note_at("Revised in May. ", 1, 0),
+    note_at("Revised\u{a0}in\n May.", 0, 0),
+    note_at("revised in May.", 0, 1),
+  ]
+
+  page = annotate(output(), notes)[0]
+  expect marked_texts(page) == ["Tonnes[1]", "good[2]"]
+  expect legend(page) == ["1 Revised in May. ", "2 revised in May."]
+}
+
+test "a note on no cells gives its twins neither their text nor their turn" {
+  notes = [
+    Note { text: " Revised.", cells: [] },
+    note_at("Rounded.", 0, 1),
+    note_at("Revised. ", 1, 0),
+    note_at("Late.", 0, 1),
+    note_at("Revised.", 0, 1),
+  ]
+
+  expect legend(annotate(output(), notes, styles: [:letters])[0])
+    == ["a Rounded.", "b Revised. ", "c Late."]
+}
+
+test "any other difference makes two notes" {
+  other =
+    each("café noir", "Cafe\u{301} noir", "Café noir\u{200b}", "Café \u{feff} noir", "Cafénoir")
+  page = annotate(output(), [note_at("Café noir", 0, 1), note_at(other, 1, 1)])[0]
+  expect legend(page) == ["1 Café noir", "2 {other}"]
+}
