@@ -23,7 +23,7 @@ fn mark_notes(table: Table, notes: [Note], styles: [Style]) -> List<MarkedNote> 
 
   claim if succeeds { follow_reading_order(table, result) }
   claim if succeeds {
-    every note in result { is_used(notes, note.text) }
+    every note in result { is_first_used(notes, note.text) }
   }
 
   lifted = in_reading_order(lift_notes(table, notes))
@@ -54,7 +54,7 @@ fn lift_notes(table: Table, notes: [Note]) -> List<LiftedNote> {
   }
 
   claim if succeeds {
-    every other in result { is_used(notes, other.text) }
+    every other in result { is_first_used(notes, other.text) }
   }
 
   claim if succeeds { have_different_texts(result) }
@@ -81,13 +81,13 @@ fn cells_by_text(table: Table, notes: [Note]) -> Map<Text, Set<Cell>> {
   claim succeeds == notes_fit(table, notes)
   claim if succeeds { is_merged(table, notes, result) }
   claim if succeeds {
-    every text, _ in result { is_used(notes, text) }
+    every text, _ in result { is_first_used(notes, text) }
   }
 
   var merged = Map<Text, Set<Cell>>()
   for index, note in notes {
     invariant is_merged(table, notes[..index], merged)
-    invariant every text, _ in merged { is_used(notes, text) }
+    invariant every text, _ in merged { is_first_used(notes, text) }
 
     if looks_blank(note.text) { fail Refusal.blank_note(index) }
     if note.cells.first_where(cell => table.is_outside(cell)) is some(cell) {
@@ -257,8 +257,13 @@ spec fn has_hazard(table: Table, places: Set<Place>) -> Bool {
   any place in places { table.is_after_number(place) }
 }
 
-spec fn is_used(notes: [Note], text: Str) -> Bool {
-  any note in notes { note.text == text and not note.cells.is_empty() }
+// Whether this is the exact text of the first of its twins that's on any cell.
+spec fn is_first_used(notes: [Note], text: Str) -> Bool {
+  any at, note in notes {
+    note.text == text and not note.cells.is_empty() and every i in 0..at {
+      notes[i].cells.is_empty() or not are_twins(notes[i].text, text)
+    }
+  }
 }
 
 spec fn have_different_texts(notes: [LiftedNote]) -> Bool {

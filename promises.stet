@@ -11,7 +11,7 @@ spec fn covers_exactly(table: Table, notes: [Note], page: Page) -> Bool {
       })
         and every note in notes {
           if note.cells.has(cell) {
-            any footnote in page.footnotes { footnote.text == note.text }
+            any footnote in page.footnotes { are_twins(footnote.text, note.text) }
           }
         }
     }
@@ -91,7 +91,7 @@ spec fn explains_its_markers(page: Page) -> Bool {
 
 // The rules about cells can't say this of a table that has none.
 spec fn invents_no_note(notes: [Note], page: Page) -> Bool {
-  every footnote in page.footnotes { is_used(notes, footnote.text) }
+  every footnote in page.footnotes { is_first_used(notes, footnote.text) }
 }
 
 // exponents.stet says what a number is. The test for 0 to 9 doesn't depend on that.
@@ -170,11 +170,14 @@ spec fn are_distinct(markers: [Marker]) -> Bool {
   }
 }
 
+// A marker always has the same text, and two markers never have texts that differ only in spacing.
 spec fn keep_their_markers(pages: [Page]) -> Bool {
   every one in pages {
     every other in pages {
       every a in one.footnotes {
-        every b in other.footnotes { (a.text == b.text) == (a.marker == b.marker) }
+        every b in other.footnotes {
+          if a.marker == b.marker { a.text == b.text } else { not are_twins(a.text, b.text) }
+        }
       }
     }
   }
@@ -271,8 +274,11 @@ spec fn is_cut_from(table: Table, page: Page) -> Bool {
 }
 
 spec fn is_attached(notes: [Note], text: Str, cell: Cell) -> Bool {
-  any note in notes { note.text == text and note.cells.has(cell) }
+  any note in notes { are_twins(note.text, text) and note.cells.has(cell) }
 }
+
+// Whether two texts have the same words, whatever whitespace is around and between them.
+spec fn are_twins(a: Str, b: Str) -> Bool { unicode.words(a) == unicode.words(b) }
 
 spec fn is_attached_throughout(table: Table, notes: [Note], text: Str, wide: Place) -> Bool {
   every cell: Cell {
@@ -289,7 +295,7 @@ spec fn Page.applies(self, marker: Marker, cell: Cell) -> Bool {
 
 spec fn Page.has_note(self, place: Place, text: Str) -> Bool {
   any footnote in @footnotes {
-    footnote.text == text and @has_marker(place, footnote.marker)
+    are_twins(footnote.text, text) and @has_marker(place, footnote.marker)
   }
 }
 

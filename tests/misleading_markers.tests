@@ -162,3 +162,15 @@ test "any other difference makes two notes" {
   page = annotate(output(), [note_at("Café noir", 0, 1), note_at(other, 1, 1)])[0]
   expect legend(page) == ["1 Café noir", "2 {other}"]
 }
+
+// Unicode has no whitespace past this range.
+test "every whitespace character is only spacing, and no other character is" {
+  for code in 0..=0x3000 {
+    char = Char.of(u32(code)) else panic("these are all characters")
+    notes = [note_at("in May", 0, 0), note_at("{char}in{char}{char}May{char}", 1, 0)]
+    is_whitespace = code is 9..=13 | 0x20 | 0x85 | 0xa0 | 0x1680 | 0x2000..=0x200a | 0x2028 | 0x2029
+      | 0x202f | 0x205f | 0x3000
+    expect marked_texts(annotate(output(), notes)[0])
+      == if is_whitespace { ["Tonnes[1]"] } else { ["12[a]", "15[b]"] }
+  }
+}

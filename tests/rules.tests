@@ -40,8 +40,13 @@ fn cells_under(table: Table, place: Place) -> List<Cell> {
   cells
 }
 
+// No two notes here differ just in where a word ends, so this is enough to tell them apart.
+fn unspaced(text: Str) -> List<Char> { text.chars.filter(char => not char.is_space()) }
+
+fn is_same_note(a: Str, b: Str) -> Bool { unspaced(a) == unspaced(b) }
+
 fn attached(notes: [Note], text: Str) -> Set<Cell> {
-  Set.of(notes.filter(note => note.text == text).flat_map(note => note.cells))
+  Set.of(notes.filter(note => is_same_note(note.text, text)).flat_map(note => note.cells))
 }
 
 fn explanation(page: Page, marker: Marker) -> Text {
@@ -54,7 +59,11 @@ fn expect_exact_cover(table: Table, notes: [Note], page: Page) {
   on_page = Set.of(List.filled_by(page.rows.size, offset => page.first_row + offset))
   for note in notes {
     covered = spots(page)
-      .filter(spot => spot.marked.markers.any(marker => explanation(page, marker) == note.text))
+      .filter(
+        spot => spot.marked.markers.any(
+          marker => is_same_note(explanation(page, marker), note.text)
+        )
+      )
       .flat_map(spot => cells_under(table, spot.place))
 
     expect Set.of(covered).filter(cell => on_page.has(cell.row))
@@ -120,7 +129,7 @@ fn expect_markers_in_order(pages: [Page], styles: [Style]) {
     expect page.footnotes.all(footnote => shown.has(footnote.marker))
   }
 
-  expect Set.of(seen.values()).size == seen.size
+  expect Set.of(seen.values().map(text => unspaced(text))).size == seen.size
   for marker, _ in seen {
     safe = styles.filter(style => match style {
       :numbers => not follows_number.has(marker)
@@ -144,12 +153,21 @@ fn expect_ties_in_callers_order(notes: [Note], pages: [Page]) {
           .filter(marker => marker.style == style)
           .filter_map(
             marker => notes.find_where(
-              note => note.text == explanation(page, marker) and not note.cells.is_empty()
+              note => is_same_note(note.text, explanation(page, marker))
+                and not note.cells.is_empty()
             )
           )
         expect positions.is_sorted()
       }
     }
+  }
+}
+
+fn expect_first_spelling(notes: [Note], page: Page) {
+  for footnote in page.footnotes {
+    twins =
+      notes.filter(note => is_same_note(note.text, footnote.text) and not note.cells.is_empty())
+    expect footnote.text == twins[0].text
   }
 }
 
@@ -186,14 +204,25 @@ fn expect_every_rule(table: Table, notes: [Note], page_breaks: [Int], styles: [S
   expect_ties_in_callers_order(notes, pages)
   for page in pages {
     expect_lookup_order(page)
+    expect_first_spelling(notes, page)
     expect_exact_cover(table, notes, page)
     expect_widest(table, notes, page)
   }
 }
 
+const gaps: List<Text> = [" ", "  ", "\t", "\u{a0}", "\r\n "]
+const ends: List<Text> = ["", "", " ", "\n\u{a0}"]
+
+fn respaced(note: Note) -> Note {
+  Note {
+    ..note,
+    text: sim.one_of(ends) + note.text.replace(" ", sim.one_of(gaps)) + sim.one_of(ends),
+  }
+}
+
 test "the rules hold for random tables, notes, breaks and styles" (preferred: List<Style>) {
   table = random_table()
-  notes = List.filled_by(Sim.below(7), _ => random_note(table))
+  notes = List.filled_by(Sim.below(7), _ => respaced(random_note(table)))
   expect_every_rule(table, notes, random_breaks(table), preferred + [:letters])
 }
 
