@@ -4,11 +4,10 @@
 - **Should right-to-left text be kept safe in a left-to-right page?** We judge text in the order that it's read, and leave the direction to the caller's page. In a left-to-right one, Hebrew for "5 users" is shown with its marker between the 5 and the word. The alternatives are to count any text that has a digit, or to give each cell a direction of its own.
 - **Is a column "whole" on one page, or in the whole table?** We take the whole table, so the title and the column headings read the same on every page. A note on just one page's part of a column stays on its cells.
 - **What if numbers are the only style, and a marker has to follow a number?** We refuse the table and name the place. We don't use a style that wasn't offered, or move the marker to a narrower place.
-- **Are two notes with the same text one note?** We say yes, since a reader can't tell them apart. They share a marker, and are lifted together. But the texts have to match exactly, so "Revised." with and without a space after it makes two footnotes that read alike. The alternative is to ignore spacing, and how accents are encoded.
 - **Can a page break fall between columns?** We say no. Every page has all the columns.
 
 ## What must always hold
-1. A note's markers cover exactly the cells that I attached it to.
+1. A note's markers cover exactly the cells that I attached it to, however I spaced it.
 2. A note that covers a whole row, a whole column or the whole table is marked on that heading or the title, and not on each cell.
 3. Every marker on a page is explained on that page, and the page explains no others.
 4. A note keeps the same marker on every page, and no other note has it.
@@ -16,6 +15,7 @@
 6. Markers are handed out in reading order.
 7. Every row of my table comes out once, in order, with its text unchanged.
 8. No marker uses a symbol that's in my table's own text.
+9. No two footnotes differ only in the whitespace around and between their words.
 
 ## Other rules
 - A digit is any character that Unicode classes as a number, so "½", "²" and the single character "Ⅻ" are digits too.
@@ -25,6 +25,7 @@
 - Reading order is the title, the columns' headings, and then each row from its heading. Notes that start at the same place keep the caller's order.
 - Only the symbol itself keeps it from being a marker. A character that looks like it, such as "∗" (U+2217) or "||", doesn't.
 - Each style has its own count. Markers and footnotes are listed as numbers, then letters, then symbols.
+- Whitespace is what Unicode says it is, which leaves out a zero-width space. It still separates words, so "not able" and "notable" are two notes.
 - A note on no cells is left out, and takes no marker.
 - Page breaks may be in any order. One that's repeated, or at either end of the table, makes no empty page. A table with no rows has one page.
 - A page is drawn without its title, its columns' headings or its rows' headings if those are all blank there.

@@ -56,7 +56,7 @@ Team    120[a]  phone
 - **Styles** are `:numbers` (1, 2), `:letters` (a to z, then aa) and `:symbols` (`* † ‡ § ‖ ¶`, then doubled). List those that you allow, best first. The default is `[:numbers, :letters]`. A note takes the first one that's safe everywhere that it's marked.
 - **Text counts as a number** if it has a digit anywhere, in any script, as "180 km/h", "2024 GDP" and "5 users" do. Text with no digit, such as "XII", "十二" or "Area (km)", can still take a numeric marker. If that would mislead, leave `:numbers` out of the styles.
 - **A symbol that's in the table's own text** is never a marker, alone or repeated, so a table with "0.05*" starts at †. That text is the title, the corner, the headings and the cells, on any page, but not the notes. If it has all six, symbols aren't safe for any note. Numbers and letters are never skipped, so your own "[1]" or "x¹" can still look like a marker.
-- **Notes with exactly the same text** are one note, so you can attach a caveat one value at a time.
+- **Notes with the same text** are one note, so you can attach a caveat one value at a time. Whitespace at the ends is ignored, and each run of it inside counts as one space, including tabs, line breaks and no-break spaces. The first of them in your list that's on any cell gives the footnote its text, just as you wrote it, and its turn among notes that start at the same place. Any other difference, such as capitals, invisible characters or how an accent is encoded, makes two notes.
 - **Right-to-left text** needs its HTML inside an element with `dir="rtl"`, or a marker may be shown beside a number that starts its cell.
 - **`annotate` fails** with a `Refusal` if a row has the wrong number of cells, a note is blank, or a cell or a page break is outside the table. It also fails if a note has no style that it can use, as when numbers are the only style and its marker would follow a number, or symbols are the only style and the table has all six.
 
@@ -64,10 +64,11 @@ NOTES.md has the finer rules, such as what counts as a digit.
 
 ## What's proved
 These hold for the pages that `annotate` returns, whatever it's given. promises.stet has their exact terms.
-- A note's markers cover exactly the cells that it was attached to. One on the title or a column's heading is true of all the cells under it, on every page.
+- A note's markers cover exactly the cells that it was attached to, however it was spaced. One on the title or a column's heading is true of all the cells under it, on every page.
 - For each of its cells, a note is marked on the title, the column's heading, the row's heading or the cell: the first of those that's accurate. A blank title or heading is passed over.
-- Every marker on a page is explained on that page, once, and the page explains no others. Every footnote is one of your notes, and no marker is at one place twice.
-- A note has the same marker on every page, and no other note has it.
+- Every marker on a page is explained on that page, once, and the page explains no others. No marker is at one place twice.
+- Every footnote is one of your notes, in the exact text of the first that has its words and is on any cell.
+- A note has the same marker on every page, and no other note has it. No two footnotes differ only in their spacing.
 - Each style's markers first appear in reading order. None is skipped, except for the symbols that are in the table's own text.
 - No numeric marker is on text that has a digit, or in a blank cell whose nearest text on the left has one. "Digit" and "blank" mean what NOTES.md says, and exponents.stet and tables.stet have the exact terms.
 - No marker is spelled with a symbol that's in the title, the corner, a heading or a cell.

@@ -2,8 +2,11 @@
 
 part of tablenotes
 
-// The cells may be in any order, and may repeat. Notes that have the same text are one note.
+// The cells may be in any order, and may repeat. Notes whose texts differ only in spacing are one
+// note, and the first of them that's on any cell gives it its text.
 pub data Note { text: Text, cells: List<Cell> }
+
+data MergedNote { text: Text, cells: Set<Cell> }
 
 data LiftedNote { text: Text, places: Set<Place> }
 
@@ -33,6 +36,18 @@ fn mark_notes(table: Table, notes: [Note], styles: [Style]) -> List<MarkedNote> 
     hazards_agree(table, notes, note.text, note.places)
   }
 
+  prove every note in notes {
+    every other in lifted {
+      if are_twins(other.text, note.text) {
+        has_hazard(table, other.places) == is_ever_after_number(table, notes, note.text)
+      }
+    }
+  } by {
+    if are_twins(other.text, note.text) {
+      twins_belong_together(table, notes, other.text, note.text)
+    }
+  }
+
   marked = assign_markers(table, lifted, styles)
   prove every i, note in marked { is_placed(table, notes, note.text, note.places) } by {
     prove is_placed(table, notes, lifted[i].text, lifted[i].places)
@@ -49,7 +64,7 @@ fn lift_notes(table: Table, notes: [Note]) -> List<LiftedNote> {
 
   claim if succeeds {
     every note in notes {
-      note.cells.is_empty() or any other in result { other.text == note.text }
+      note.cells.is_empty() or any other in result { are_twins(other.text, note.text) }
     }
   }
 
@@ -57,47 +72,69 @@ fn lift_notes(table: Table, notes: [Note]) -> List<LiftedNote> {
     every other in result { is_first_used(notes, other.text) }
   }
 
-  claim if succeeds { have_different_texts(result) }
+  claim if succeeds { have_no_twins(result) }
 
-  merged = cells_by_text(table, notes)
+  merged = merge_twins(table, notes)
   labeled = table.labeled_places()
   var lifted = List<LiftedNote>()
-  for text, cells in merged {
-    invariant every note in lifted {
-      is_placed(table, notes, note.text, note.places) and not _rest.has(note.text)
+  for _, note in merged {
+    invariant every done in lifted {
+      is_placed(table, notes, done.text, done.places) and not _rest.has(wording(done.text))
     }
 
-    places = lift(table, labeled, cells)
+    places = lift(table, labeled, note.cells)
 
     // The proof is found without this step, but takes most of a minute.
-    proof chosen_places_belong(table, notes, text, cells, places)
-    lifted.push(LiftedNote { text, places })
+    proof chosen_places_belong(table, notes, note.text, note.cells, places)
+    lifted.push(LiftedNote { text: note.text, places })
   }
 
   lifted
 }
 
-fn cells_by_text(table: Table, notes: [Note]) -> Map<Text, Set<Cell>> {
+// Groups the notes by their words, in the order that they're first put on a cell.
+fn merge_twins(table: Table, notes: [Note]) -> Map<List<Char>, MergedNote> {
   claim succeeds == notes_fit(table, notes)
   claim if succeeds { is_merged(table, notes, result) }
   claim if succeeds {
-    every text, _ in result { is_first_used(notes, text) }
+    every _, note in result { is_first_used(notes, note.text) }
   }
 
-  var merged = Map<Text, Set<Cell>>()
+  var merged = Map<List<Char>, MergedNote>()
   for index, note in notes {
     invariant is_merged(table, notes[..index], merged)
-    invariant every text, _ in merged { is_first_used(notes, text) }
+    invariant every _, done in merged { is_first_used(notes, done.text) }
 
     if looks_blank(note.text) { fail Refusal.blank_note(index) }
     if note.cells.first_where(cell => table.is_outside(cell)) is some(cell) {
       fail Refusal.cell_outside_table(index, cell)
     }
 
-    if not note.cells.is_empty() { merged.get_or_insert(note.text, Set()).extend(note.cells) }
+    if note.cells.is_empty() { continue }
+
+    edit twins =
+      merged.get_or_insert(single_spaced(note.text), MergedNote { text: note.text, cells: Set() })
+    twins.cells.extend(note.cells)
   }
 
   merged
+}
+
+// Returns the text's words with one space after each, whatever whitespace it had.
+fn single_spaced(text: Str) -> List<Char> {
+  claim result == wording(text)
+
+  chars = text.char_list()
+  var spaced = List<Char>()
+  spaced.reserve(chars.size + 1)
+  for word in chars.split_where(char => char.is_space()) {
+    if not word.is_empty() {
+      spaced.extend(word)
+      spaced.push(' ')
+    }
+  }
+
+  spaced
 }
 
 // The sort is stable, so notes that start at the same place stay in the caller's order.
@@ -108,7 +145,7 @@ fn in_reading_order(notes: [LiftedNote]) -> List<LiftedNote> {
 
   claim every note in result { notes.has(note) }
   claim every note in notes { result.has(note) }
-  claim if have_different_texts(notes) { have_different_texts(result) }
+  claim if have_no_twins(notes) { have_no_twins(result) }
   claim every j in 0..result.size {
     every i in 0..j { starts_no_later(result[i].places, result[j].places) }
   }
@@ -219,13 +256,14 @@ fn choose_style(
   fail Refusal.no_free_symbol(note.text, hazard)
 }
 
-spec fn is_merged(table: Table, notes: [Note], merged: Map<Text, Set<Cell>>) -> Bool {
-  (every note in notes { note.cells.is_empty() or merged.has(note.text) })
-    and (every _, cells in merged {
-      every cell in cells { table.has_cell(cell) }
+spec fn is_merged(table: Table, notes: [Note], merged: Map<List<Char>, MergedNote>) -> Bool {
+  (every note in notes { note.cells.is_empty() or merged.has(wording(note.text)) })
+    and (every words, note in merged { words == wording(note.text) })
+    and (every _, note in merged {
+      every cell in note.cells { table.has_cell(cell) }
     })
-    and every text, cells in merged {
-      every cell: Cell { cells.has(cell) == is_attached(notes, text, cell) }
+    and every _, note in merged {
+      every cell: Cell { note.cells.has(cell) == is_attached(notes, note.text, cell) }
     }
 }
 
@@ -266,9 +304,9 @@ spec fn is_first_used(notes: [Note], text: Str) -> Bool {
   }
 }
 
-spec fn have_different_texts(notes: [LiftedNote]) -> Bool {
+spec fn have_no_twins(notes: [LiftedNote]) -> Bool {
   every i in 0..notes.size {
-    every j in 0..i { notes[i].text != notes[j].text }
+    every j in 0..i { not are_twins(notes[i].text, notes[j].text) }
   }
 }
 
@@ -316,10 +354,10 @@ spec fn are_marked(table: Table, notes: [Note], marked: [MarkedNote]) -> Bool {
   (every note in marked { is_placed(table, notes, note.text, note.places) })
     and (every note in marked { is_safe(table, note.marker, note.places) })
     and (every note in notes {
-      note.cells.is_empty() or any other in marked { other.text == note.text }
+      note.cells.is_empty() or any other in marked { are_twins(other.text, note.text) }
     })
     and (every i in 0..marked.size {
-      every j in 0..i { marked[i].text != marked[j].text }
+      every j in 0..i { not are_twins(marked[i].text, marked[j].text) }
     })
     and have_different_markers(marked)
 }

@@ -63,6 +63,7 @@ spec fn marks_where_they_belong(table: Table, notes: [Note], page: Page) -> Bool
 }
 
 spec fn belongs_at(table: Table, notes: [Note], text: Str, place: Place) -> Bool {
+  opaque
   any cell: Cell {
     table.has_cell(cell)
       and is_attached(notes, text, cell)
@@ -152,6 +153,7 @@ spec fn can_mark_anything(table: Table, styles: [Style]) -> Bool {
 }
 
 spec fn is_ever_after_number(table: Table, notes: [Note], text: Str) -> Bool {
+  opaque
   any place: Place {
     belongs_at(table, notes, text, place) and table.is_after_number(place)
   }
@@ -278,7 +280,15 @@ spec fn is_attached(notes: [Note], text: Str, cell: Cell) -> Bool {
 }
 
 // Whether two texts have the same words, whatever whitespace is around and between them.
-spec fn are_twins(a: Str, b: Str) -> Bool { unicode.words(a) == unicode.words(b) }
+spec fn are_twins(a: Str, b: Str) -> Bool { wording(a) == wording(b) }
+
+spec fn wording(text: Str) -> [Char] {
+  opaque
+  text.chars.remaining()
+    .split_where(char => char.is_space())
+    .filter(word => word.size > 0)
+    .flat_map(word => word + [' '])
+}
 
 spec fn is_attached_throughout(table: Table, notes: [Note], text: Str, wide: Place) -> Bool {
   every cell: Cell {

@@ -93,6 +93,21 @@ proof fn chosen_places_belong(
   }
 }
 
+proof fn twins_belong_together(table: Table, notes: [Note], a: Str, b: Str) {
+  require are_twins(a, b)
+  claim every place: Place {
+    belongs_at(table, notes, a, place) == belongs_at(table, notes, b, place)
+  }
+
+  claim is_ever_after_number(table, notes, a) == is_ever_after_number(table, notes, b)
+
+  prove every cell: Cell { is_attached(notes, a, cell) == is_attached(notes, b, cell) }
+  prove every wide: Place { suits(table, notes, a, wide) == suits(table, notes, b, wide) }
+  prove every cell: Cell {
+    widest_place(table, notes, a, cell) == widest_place(table, notes, b, cell)
+  }
+}
+
 proof fn hazards_agree(table: Table, notes: [Note], text: Str, places: Set<Place>) {
   require are_where_it_belongs(table, notes, text, places)
   claim has_hazard(table, places) == is_ever_after_number(table, notes, text)
@@ -142,6 +157,20 @@ proof fn shown_notes_belong(table: Table, notes: [Note], marked: [MarkedNote], p
     and shows_notes(page, marked)
     and explains_its_markers(page)
   claim marks_where_they_belong(table, notes, page)
+
+  prove every note in notes {
+    every other in marked {
+      if are_twins(other.text, note.text) {
+        every place: Place {
+          other.places.has(place) == belongs_at(table, notes, note.text, place)
+        }
+      }
+    }
+  } by {
+    if are_twins(other.text, note.text) {
+      twins_belong_together(table, notes, other.text, note.text)
+    }
+  }
 }
 
 proof fn shown_notes_are_safe(table: Table, notes: [Note], marked: [MarkedNote], page: Page) {
