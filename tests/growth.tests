@@ -1,6 +1,6 @@
 // Expects work and memory to grow no faster than the table and its drawing do. A test fails if it
 // goes over a limit. Its CPU time is counted in steps, so a slow machine makes no difference.
-import tablenotes { Align, Cell, Column, Note, Row, Table, annotate }
+import tablenotes { Align, Cell, Column, Note, Row, Style, Table, annotate }
 import tasks
 
 fn filled_table(rows: Size, columns: Size, text: Str) -> Table {
@@ -12,8 +12,9 @@ fn filled_table(rows: Size, columns: Size, text: Str) -> Table {
 }
 
 // Work that's linear takes under a tenth of this limit on the tables here.
-fn expect_annotated_quickly(table: Table, notes: [Note]) {
-  pages = tasks.isolated(tasks.Limits { cpu: :total(100ms) }, f: () => annotate(table, notes))
+fn expect_annotated_quickly(table: Table, notes: [Note], styles: [Style] = [:numbers, :letters]) {
+  pages =
+    tasks.isolated(tasks.Limits { cpu: :total(100ms) }, f: () => annotate(table, notes, [], styles))
   expect pages[0].footnotes.size == notes.size
 }
 
@@ -50,6 +51,13 @@ test "many notes on a long text are marked quickly, wherever it is" {
   cells =
     each(table.all_cells(), table.column_cells(0), table.row_cells(0), table.row_cells(0)[1..])
   expect_annotated_quickly(table, List.filled_by(1_000, at => Note { text: "Note {at}.", cells }))
+}
+
+test "many notes take symbols quickly, however many of those the table has" {
+  var table = filled_table(3_000, 2, "word")
+  table.rows[2_999].cells[1] = each("word", "*†‡§‖", "*†‡§‖¶")
+  notes = table.all_cells().map(cell => Note { text: "On {cell}.", cells: [cell] })
+  expect_annotated_quickly(table, notes, [:symbols, :letters])
 }
 
 // The limit allows for a few copies of the text, and a few hundred bytes for each cell.
