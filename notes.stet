@@ -78,10 +78,6 @@ fn lift_notes(table: Table, notes: [Note]) -> List<LiftedNote> {
   labeled = table.labeled_places()
   var lifted = List<LiftedNote>()
   for _, note in merged {
-    invariant every done in lifted {
-      is_placed(table, notes, done.text, done.places) and not _rest.has(wording(done.text))
-    }
-
     places = lift(table, labeled, note.cells)
 
     // The proof is found without this step, but takes most of a minute.

@@ -42,27 +42,3 @@ proof fn spellings_differ(a: Marker, b: Marker) {
     }
   }
 }
-
-// Each symbol's last byte is in no other symbol, and isn't a letter or a digit.
-proof fn spelling_has_one_symbol(marker: Marker, index: Int) {
-  require 0 <= index < 6 and marker.spelling().contains(symbol(index))
-  claim marker.style == :symbols and (marker.ordinal - 1) % 6 == index
-
-  last = symbol(index).bytes[symbol(index).size - 1]
-  prove marker.spelling().has(last)
-  if marker.style == :symbols {
-    repeats_keep_bytes(symbol((marker.ordinal - 1) % 6), (marker.ordinal - 1) / 6 + 1)
-    prove symbol((marker.ordinal - 1) % 6).bytes.has(last)
-  }
-}
-
-proof fn allowed_markers_stand_out(table: Table, marker: Marker) {
-  require table.allows(marker)
-  claim stands_out(table, marker)
-
-  prove every index in 0..6 {
-    if marker.spelling().contains(symbol(index)) { table.leaves_free(index) }
-  } by {
-    spelling_has_one_symbol(marker, index)
-  }
-}

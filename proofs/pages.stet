@@ -101,11 +101,7 @@ proof fn twins_belong_together(table: Table, notes: [Note], a: Str, b: Str) {
 
   claim is_ever_after_number(table, notes, a) == is_ever_after_number(table, notes, b)
 
-  prove every cell: Cell { is_attached(notes, a, cell) == is_attached(notes, b, cell) }
   prove every wide: Place { suits(table, notes, a, wide) == suits(table, notes, b, wide) }
-  prove every cell: Cell {
-    widest_place(table, notes, a, cell) == widest_place(table, notes, b, cell)
-  }
 }
 
 proof fn hazards_agree(table: Table, notes: [Note], text: Str, places: Set<Place>) {
@@ -184,7 +180,5 @@ proof fn shown_notes_stand_out(table: Table, notes: [Note], marked: [MarkedNote]
   require are_marked(table, notes, marked) and shows_notes(page, marked)
   claim borrows_no_symbol(table, page)
 
-  prove every note in marked { stands_out(table, note.marker) } by {
-    allowed_markers_stand_out(table, note.marker)
-  }
+  prove every note in marked { stands_out(table, note.marker) }
 }
