@@ -5,7 +5,7 @@ None.
 
 ## What must always hold
 1. A note's markers cover exactly the cells that I attached it to, however I spaced it.
-2. A note that covers a whole row, a whole column or the whole table is marked on that heading or the title, and not on each cell.
+2. A note that covers a whole row, column or group, or the whole table, is marked on a heading or the title, and not on each cell.
 3. Every marker on a page is explained on that page, and the page explains no others.
 4. A note keeps the same marker on every page, and no other note has it.
 5. A numeric marker never follows text that has a digit in it.
@@ -13,22 +13,33 @@ None.
 7. Every row of my table comes out once, in order, with its text unchanged.
 8. No marker uses a symbol that's in my table's own text.
 9. No two footnotes differ only in the whitespace around and between their words.
+10. On every page, each row and column is shown under its own group's heading, and under no other.
+11. A marker on a group's heading is true of every cell in that group, and isn't repeated inside it.
+12. I supply a table with no groups without mentioning them, and it comes out with no trace of them.
 
 ## Other rules
 - A digit is any character that Unicode classes as a number, so "½", "²" and the single character "Ⅻ" are digits too.
 - A blank cell counts as a number if the nearest text to its left does.
 - Text is blank if it has only spaces and invisible characters. Other control characters are drawn, so they aren't blank.
-- A column is whole only across the whole table, so the title and the columns' headings read the same on every page. A note on just one page's part of a column stays on its cells.
+- A column or a group is whole only across the whole table, so its heading reads the same on every page. A note on just one page's part of it stays on its rows or cells.
 - A note that has no safe style is refused. It's never given a style that wasn't offered, or moved to a narrower place.
-- A blank title or heading never carries a marker. The note goes to the next widest place, trying columns before rows.
-- Reading order is the title, the columns' headings, and then each row from its heading. Notes that start at the same place keep the caller's order.
+- For each of its cells, a note is marked at the first accurate place of these: the title, the column's group, the column, the row's group, the row, the cell. A blank title or heading never carries a marker, and is passed over.
+- A group of one can carry a marker, as can one whose columns or rows have blank headings.
+- Inside a group are its cells and the headings of its own columns or rows. A note may be on both a group and a heading that crosses it.
+- Groups with the same heading stay separate groups.
+- Reading order is the title, the groups of columns from the left, the columns' headings, and then each row from its heading, with a group's heading just before its first row. Notes that start at the same place keep the caller's order.
 - Only the symbol itself keeps it from being a marker. A character that looks like it, such as "∗" (U+2217) or "||", doesn't.
 - Each style has its own count. Markers and footnotes are listed as numbers, then letters, then symbols.
 - Whitespace is what Unicode says it is, which leaves out a zero-width space. It still separates words, so "not able" and "notable" are two notes.
 - A note on no cells is left out, and takes no marker.
-- Pages break only between rows, so every page has all the columns.
+- Pages break only between rows, so every page has all the columns and their groups. It has just the groups of rows that have a row on it.
+- A page that starts partway through a group repeats its heading and markers, and is drawn with " (continued)" after them.
 - Page breaks may be in any order. One that's repeated, or at either end of the table, makes no empty page. A table with no rows has one page.
-- A page is drawn without its title, its columns' headings or its rows' headings if those are all blank there.
+- A page is drawn without its title, its columns' headings or its rows' headings if those are all blank there. Its groups' headings are still drawn.
 - Text is judged in the order that it's read, and its direction is left to the caller's page.
 - In text, markers are in brackets, whitespace in a cell or a note becomes single spaces, control characters become U+FFFD, and marks that change the direction of text are left out. Long lines aren't wrapped.
+- In text, a group of columns has its heading at its left edge, over dashes as wide as the group. If the heading and its markers don't fit, the group's last column widens, and keeps its alignment.
+- In text, a group of rows has its heading on a line of its own, which widens no column, and its rows' headings are indented by two spaces. An empty line comes before a row in no group that follows a group on the same page.
+- In HTML, a group of columns is one heading that spans them, and a group of rows is a body that starts with a heading across the table. Lines between the groups show what each covers, with no style sheet.
+- A browser lets a heading span 1,000 columns at most, so in HTML a wider group repeats its heading for each 1,000.
 - In HTML, control characters other than whitespace become U+FFFD, and a right-to-left override (U+202E) is left out. Other direction marks are kept.
