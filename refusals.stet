@@ -2,9 +2,10 @@
 
 part of tablenotes
 
-// Rows and notes are given by their positions in the caller's lists, counting from 0.
+// Rows, groups and notes are given by their positions in the caller's lists, counting from 0.
 pub type Refusal =
   | uneven_row(Int)
+  | bad_group(GroupName, GroupFault)
   | break_outside_table(Int)
   | blank_note(Int)
   | cell_outside_table(Int, Cell)
@@ -19,6 +20,10 @@ pub Refusal is Shown {
   fn text(self) -> Text {
     match self {
       :uneven_row(row) => "row {row} doesn't have one cell for each column"
+      :bad_group(group, :blank_heading) => "{group} has a blank heading"
+      :bad_group(group, :covers_nothing) => "{group} covers nothing"
+      :bad_group(group, :outside_table) => "{group} reaches outside the table"
+      :bad_group(group, :overlaps(other)) => "{group} overlaps {other}"
       :break_outside_table(row) => "the page break at row {row} is outside the table"
       :blank_note(note) => "note {note} has no text"
       :cell_outside_table(note, cell) => "note {note} is on {Place.cell(cell)}, outside the table"
@@ -27,5 +32,21 @@ pub Refusal is Shown {
       :no_free_symbol(note, none) => "the note \"{note}\" needs numbers or letters, since every symbol is already in the table's own text"
       :no_free_symbol(note, some(place)) => "the note \"{note}\" needs letters, since every symbol is already in the table's own text, and a numeric marker on {place} could be read as an exponent"
     }
+  }
+}
+
+pub type GroupFault = blank_heading | covers_nothing | outside_table | overlaps(GroupName)
+
+// A heading alone wouldn't say which group is meant, since it may be blank or shared.
+pub data GroupName { axis: Axis, position: Int, heading: Text }
+
+fn GroupName.of(axis: Axis, groups: [Group], position: Int) -> GroupName {
+  GroupName { axis, position, heading: groups[position].heading }
+}
+
+pub GroupName is Shown {
+  fn text(self) -> Text {
+    name = "{@axis.noun} group {@position}"
+    if looks_blank(@heading) { name } else { "{name} (\"{@heading}\")" }
   }
 }

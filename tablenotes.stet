@@ -6,7 +6,7 @@ pub module
 import markup
 import unicode
 
-part tables, notes, refusals, lifting, exponents, free_symbols, markers, pages
+part tables, groups, notes, refusals, lifting, exponents, free_symbols, markers, pages
 part plain_text, html_output, promises, proofs/pages, proofs/reading_order, proofs/markers
 
 // Marks the table with its notes, and returns its pages, of which there's at least one.
@@ -83,6 +83,7 @@ pub fn annotate(
     fail Refusal.uneven_row(row)
   }
 
+  _ = GroupIndex.of(table)
   bounds = page_bounds(table.rows.size, page_breaks)
   marked = mark_notes(table, notes, styles)
   pages = cut_into_pages(table, marked, bounds)

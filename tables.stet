@@ -3,7 +3,15 @@
 part of tablenotes
 
 // Every row needs one cell for each column. `corner` is the heading above the rows' headings.
-pub data Table { title: Text = "", corner: Text = "", columns: List<Column>, rows: List<Row> }
+// Groups may be listed in any order.
+pub data Table {
+  title: Text = "",
+  corner: Text = "",
+  columns: List<Column>,
+  rows: List<Row>,
+  column_groups: List<Group> = [],
+  row_groups: List<Group> = [],
+}
 
 pub data Column { heading: Text, align: Align = :left }
 

@@ -1,0 +1,61 @@
+// Which groups a table may have, and what its pages say of them.
+import tablenotes { Cell, Group, Note, Table, annotate }
+import ./jobless { jobless }
+
+fn refusal_text(table: Table) -> Text {
+  _ = annotate(table, []) catch refusal { return refusal.text() }
+  "not refused"
+}
+
+test "a group's cells are those of its columns or its rows" {
+  table = jobless()
+  expect table.column_group_cells(1) == table.column_cells(2) + table.column_cells(3)
+  expect table.row_group_cells(0) == table.row_cells(0) + table.row_cells(1)
+}
+
+test "a note on a group that isn't there is refused, and not dropped" {
+  table = jobless()
+  position = each(-1, 2, Int.max_value())
+  cells = each(table.column_group_cells(position), table.row_group_cells(position))
+  expect annotate(table, [Note { text: "x", cells }]) fails :cell_outside_table(0, _)
+}
+
+test "groups that overlap are refused, and both are named" {
+  var table = jobless()
+  table.column_groups[1] = Group { heading: "2025", first: 1, last: 2 }
+  expect refusal_text(table) == `column group 1 ("2025") overlaps column group 0 ("2024")`
+}
+
+test "groups don't nest, and one can't be listed twice" {
+  var table = jobless()
+  (first, last) = each((0, 0), (0, 1), (0, 4))
+  table.row_groups.push(Group { heading: "North", first, last })
+  expect refusal_text(table) == `row group 2 ("North") overlaps row group 0 ("Nordic")`
+}
+
+test "a group that reaches outside the table is refused, however far, and with a note on it" {
+  var table = jobless()
+  (first, last) = each((4, 5), (-1, -1), (4, Int.max_value()), (Int.min_value(), Int.max_value()))
+  table.row_groups[1] = Group { heading: "Baltic", first, last }
+  expect refusal_text(table) == `row group 1 ("Baltic") reaches outside the table`
+  expect annotate(table, [Note { text: "x", cells: table.row_group_cells(1) }]) fails :bad_group(
+    _, :outside_table,
+  )
+
+  table.column_groups[1] = Group { heading: "2025", first, last }
+  expect table.column_group_cells(1).size <= table.all_cells().size
+  expect refusal_text(table) == `column group 1 ("2025") reaches outside the table`
+}
+
+test "a group that covers nothing is refused" {
+  var table = jobless()
+  table.row_groups[1].last = each(1, 0, Int.min_value())
+  expect table.row_group_cells(1).is_empty()
+  expect refusal_text(table) == `row group 1 ("Baltic") covers nothing`
+}
+
+test "a group with a blank heading is refused" {
+  var table = jobless()
+  table.row_groups[0].heading = each(" ", "", "\u{a0}\u{200b}")
+  expect refusal_text(table) == "row group 0 has a blank heading"
+}
