@@ -66,6 +66,14 @@ fn GroupIndex.of(table: Table) -> GroupIndex {
   }
 }
 
+// Returns the position of this line's group, if it has one.
+fn GroupIndex.find(self, axis: Axis, line: Int) -> Int? {
+  match axis {
+    :columns => @columns.get(line)
+    :rows => @rows.get(line)
+  }
+}
+
 fn index_groups(axis: Axis, groups: [Group], line_count: Size) -> Map<Int, Int> {
   var positions = Map<Int, Int>()
   for position, group in groups {

@@ -2,8 +2,8 @@
 
 part of tablenotes
 
-// The title and the columns' headings are the same on every page. `first_row` is the position in
-// the table of the page's first row.
+// The title, the columns' headings and their groups are the same on every page. `first_row` is the
+// position in the table of the page's first row. Groups are listed from the left and from the top.
 pub data Page {
   title: Marked,
   corner: Text,
@@ -12,7 +12,13 @@ pub data Page {
   first_row: Int,
   rows: List<MarkedRow>,
   footnotes: List<Footnote>,
+  column_groups: List<MarkedGroup> = [],
+  row_groups: List<MarkedGroup> = [],
 }
+
+// `on_page` counts in the page's `headings` or `rows`, and `in_table` is the whole group as the
+// caller gave it. A group is continued if it started on an earlier page.
+pub data MarkedGroup { heading: Marked, on_page: Span, in_table: Span, is_continued: Bool }
 
 pub data MarkedRow { heading: Marked, cells: List<Marked> }
 
@@ -59,7 +65,12 @@ fn page_bounds(row_count: Size, page_breaks: [Int]) -> List<Int> {
   bounds
 }
 
-fn cut_into_pages(table: Table, notes: [MarkedNote], bounds: [Int]) -> List<Page> {
+fn cut_into_pages(
+  table: Table,
+  groups: GroupIndex,
+  notes: [MarkedNote],
+  bounds: [Int],
+) -> List<Page> {
   proved require table.is_even()
     and have_different_markers(notes)
     and are_bounds(bounds, table.rows.size)
@@ -83,7 +94,7 @@ fn cut_into_pages(table: Table, notes: [MarkedNote], bounds: [Int]) -> List<Page
       shows_notes(page, notes) and explains_its_markers(page) and is_cut_from(table, page)
     }
 
-    page = index.page(table, bounds[at], bounds[at + 1])
+    page = index.page(table, groups, bounds[at], bounds[at + 1])
     pages.push(page)
   }
 
@@ -136,7 +147,7 @@ fn add_marker(edit markers_at: Map<Place, List<Marker>>, marker: Marker, places:
 }
 
 // Returns the page that has the rows from `start` up to `end`.
-fn NoteIndex.page(self, table: Table, start: Int, end: Int) -> Page {
+fn NoteIndex.page(self, table: Table, groups: GroupIndex, start: Int, end: Int) -> Page {
   proved require table.is_even() and 0 <= start <= end <= table.rows.size
 
   claim result.first_row == start and result.rows.size == end - start
@@ -153,10 +164,49 @@ fn NoteIndex.page(self, table: Table, start: Int, end: Int) -> Page {
   )
   rows =
     List.filled_by(end - start, offset => @marked_row(start + offset, table.rows[start + offset]))
+  column_groups = @marked_groups(table, groups, :columns, 0, table.columns.size)
+  row_groups = @marked_groups(table, groups, :rows, start, end)
   footnotes =
     in_lookup_order(markers_in(title, headings, rows).keys()).map(marker => @footnote(marker))
   alignments = table.columns.map(column => column.align)
-  Page { title, corner: table.corner, headings, alignments, first_row: start, rows, footnotes }
+  Page {
+    title,
+    corner: table.corner,
+    headings,
+    alignments,
+    first_row: start,
+    rows,
+    footnotes,
+    column_groups,
+    row_groups,
+  }
+}
+
+// Returns the groups that have a line from `start` up to `end`. It goes by those lines, since a
+// table may have far more groups than a page does.
+fn NoteIndex.marked_groups(
+  self,
+  table: Table,
+  groups: GroupIndex,
+  axis: Axis,
+  start: Int,
+  end: Int,
+) -> List<MarkedGroup> {
+  var shown = List<MarkedGroup>()
+  for line in start..end {
+    position = groups.find(axis, line) else continue
+    group = table.groups(axis)[position]
+    if line == max(group.first, start) {
+      shown.push(MarkedGroup {
+        heading: Marked { text: group.heading, markers: [] },
+        on_page: Span { first: line - start, last: min(group.last, end - 1) - start },
+        in_table: group.span(),
+        is_continued: group.first < start,
+      })
+    }
+  }
+
+  shown
 }
 
 fn NoteIndex.marked_row(self, row: Int, plain: Row) -> MarkedRow {

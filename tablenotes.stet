@@ -83,10 +83,10 @@ pub fn annotate(
     fail Refusal.uneven_row(row)
   }
 
-  _ = GroupIndex.of(table)
+  groups = GroupIndex.of(table)
   bounds = page_bounds(table.rows.size, page_breaks)
   marked = mark_notes(table, notes, styles)
-  pages = cut_into_pages(table, marked, bounds)
+  pages = cut_into_pages(table, groups, marked, bounds)
   prove every page in pages { covers_exactly(table, notes, page) } by {
     shown_notes_cover(table, notes, marked, page)
   }

@@ -1,5 +1,5 @@
 // Which groups a table may have, and what its pages say of them.
-import tablenotes { Cell, Group, Note, Table, annotate }
+import tablenotes { Cell, Group, MarkedGroup, Note, Span, Table, annotate }
 import ./jobless { jobless }
 
 fn refusal_text(table: Table) -> Text {
@@ -58,4 +58,30 @@ test "a group with a blank heading is refused" {
   var table = jobless()
   table.row_groups[0].heading = each(" ", "", "\u{a0}\u{200b}")
   expect refusal_text(table) == "row group 0 has a blank heading"
+}
+
+fn outline(groups: [MarkedGroup]) -> List<(Text, Int, Int, Bool)> {
+  groups.map(
+    group => (group.heading.text, group.on_page.first, group.on_page.last, group.is_continued)
+  )
+}
+
+test "a page has every group of columns, and the groups of its own rows" {
+  pages = annotate(jobless(), [], [1, 4])
+  for page in pages {
+    expect outline(page.column_groups) == [("2024", 0, 1, false), ("2025", 2, 3, false)]
+  }
+
+  expect outline(pages[0].row_groups) == [("Nordic", 0, 0, false)]
+  expect outline(pages[1].row_groups) == [("Nordic", 0, 0, true), ("Baltic", 1, 2, false)]
+  expect pages[1].row_groups[0].in_table == Span { first: 0, last: 1 }
+  expect pages[2].row_groups.is_empty()
+}
+
+test "groups with the same heading stay two groups" {
+  var table = jobless()
+  table.row_groups[1].heading = "Nordic"
+  expect outline(annotate(table, [])[0].row_groups)
+    == [("Nordic", 0, 1, false), ("Nordic", 2, 3, false)]
+  expect outline(annotate(table, [], [2])[1].row_groups) == [("Nordic", 0, 1, false)]
 }

@@ -1,6 +1,6 @@
 // Random tables and notes for the tests in this folder.
 import sim
-import tablenotes { Align, Column, Note, Row, Table }
+import tablenotes { Align, Column, Group, Note, Row, Table }
 
 // A test knows what kind of text it has from these lists, and doesn't ask the package.
 pub const blanks: List<Text> = ["", " ", "\u{a0}"]
@@ -12,6 +12,30 @@ fn random_text() -> Text {
     0 => sim.one_of(blanks)
     1 => sim.one_of(numbers)
     else => sim.one_of(words)
+  }
+}
+
+// Leaves some columns or rows in no group, and lists the groups in any order.
+fn random_groups(count: Int) -> List<Group> {
+  var groups = List<Group>(), first = 0
+  while first < count {
+    last = first + Sim.below(count - first)
+    if Sim.below(3) > 0 {
+      heading = if Sim.below(2) == 0 { sim.one_of(numbers) } else { sim.one_of(words) }
+      groups.insert(Sim.below(groups.size + 1), Group { heading, first, last })
+    }
+
+    first = last + 1
+  }
+
+  groups
+}
+
+pub fn with_random_groups(table: Table) -> Table {
+  Table {
+    ..table,
+    column_groups: random_groups(table.columns.size),
+    row_groups: random_groups(table.rows.size),
   }
 }
 

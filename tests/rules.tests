@@ -1,8 +1,12 @@
 // Checks the rules in NOTES.md as a reader would, from the pages alone. It shares no logic with the
 // package.
 import sim
-import tablenotes { Cell, Column, Marked, Marker, Note, Page, Place, Row, Style, Table, annotate }
-import ./random_tables { blanks, numbers, random_breaks, random_note, random_table }
+import tablenotes {
+  Cell, Column, Group, Marked, MarkedGroup, Marker, Note, Page, Place, Row, Style, Table, annotate,
+}
+import ./random_tables {
+  blanks, numbers, random_breaks, random_note, random_table, with_random_groups,
+}
 
 data Spot { place: Place, marked: Marked, last_text: Text }
 
@@ -197,12 +201,34 @@ fn expect_same_table(table: Table, page_breaks: [Int], pages: [Page]) {
   expect rows == table.rows
 }
 
+// The page has `count` of the table's columns or rows, from `start` on.
+fn expect_under_own_groups(groups: [Group], shown: [MarkedGroup], start: Int, count: Int) {
+  for offset in 0..count {
+    own = groups.filter(group => group.first <= start + offset <= group.last)
+    above = shown.filter(group => group.on_page.first <= offset <= group.on_page.last)
+    expect own == above.map(group => Group {
+      heading: group.heading.text,
+      first: group.in_table.first,
+      last: group.in_table.last,
+    })
+  }
+
+  expect shown.map(group => group.on_page.first).is_sorted()
+  expect Set.of(shown.map(group => group.in_table)).size == shown.size
+  for group in shown {
+    expect 0 <= group.on_page.first <= group.on_page.last < count
+    expect group.is_continued == (group.in_table.first < start)
+  }
+}
+
 fn expect_every_rule(table: Table, notes: [Note], page_breaks: [Int], styles: [Style]) {
   pages = annotate(table, notes, page_breaks, styles)
   expect_same_table(table, page_breaks, pages)
   expect_markers_in_order(pages, styles)
   expect_ties_in_callers_order(notes, pages)
   for page in pages {
+    expect_under_own_groups(table.column_groups, page.column_groups, 0, page.headings.size)
+    expect_under_own_groups(table.row_groups, page.row_groups, page.first_row, page.rows.size)
     expect_lookup_order(page)
     expect_first_spelling(notes, page)
     expect_exact_cover(table, notes, page)
@@ -222,6 +248,12 @@ fn respaced(note: Note) -> Note {
 
 test "the rules hold for random tables, notes, breaks and styles" (preferred: List<Style>) {
   table = random_table()
+  notes = List.filled_by(Sim.below(7), _ => respaced(random_note(table)))
+  expect_every_rule(table, notes, random_breaks(table), preferred + [:letters])
+}
+
+test "the rules hold for random tables that have groups" (preferred: List<Style>) {
+  table = with_random_groups(random_table())
   notes = List.filled_by(Sim.below(7), _ => respaced(random_note(table)))
   expect_every_rule(table, notes, random_breaks(table), preferred + [:letters])
 }
