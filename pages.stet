@@ -42,6 +42,26 @@ fn Page.has_column_headings(self) -> Bool {
 // The commas keep the markers 1 and 2 from being read as 12.
 fn Marked.marker_list(self) -> Text { @markers.map(marker => marker.text()).join(",") }
 
+fn MarkedGroup.suffix(self) -> Str {
+  if @is_continued { " (continued)" } else { "" }
+}
+
+// A page's columns or rows from `start` up to `end`, which are one group or are all in none.
+data Run { start: Int, end: Int, group: MarkedGroup? = none }
+
+// Cuts `count` columns or rows wherever a group starts or ends. There's always at least one run.
+fn cut_into_runs(groups: [MarkedGroup], count: Int) -> List<Run> {
+  var runs = List<Run>(), start = 0
+  for group in groups {
+    if start < group.on_page.first { runs.push(Run { start, end: group.on_page.first }) }
+    start = group.on_page.last + 1
+    runs.push(Run { start: group.on_page.first, end: start, group })
+  }
+
+  if start < count or runs.is_empty() { runs.push(Run { start, end: count }) }
+  runs
+}
+
 // Returns the row at which each page starts, and then the number of rows.
 fn page_bounds(row_count: Size, page_breaks: [Int]) -> List<Int> {
   claim succeeds == every row in page_breaks { 0 <= row <= row_count }

@@ -15,26 +15,68 @@ pub fn Page.notes_text(self) -> Text {
 // Returns the text with its markers, as in "12.5[a,b]".
 pub fn Marked.to_text(self) -> Text { one_line(@text) + @bracketed_markers() }
 
+// Returns the heading with its markers, as in "Nordic[1] (continued)".
+pub fn MarkedGroup.to_text(self) -> Text { @heading.to_text() + @suffix() }
+
 fn Marked.bracketed_markers(self) -> Text {
   if @markers.is_empty() { "" } else { "[{@marker_list()}]" }
 }
 
 fn Page.table_text(self) -> Text {
   var columns = List<DrawnColumn>()
-  if @has_row_headings() {
-    corner = Marked { text: @corner, markers: [] }
-    columns.push(draw_column(corner, @rows.map(row => row.heading), :left))
-  }
-
+  if @has_row_headings() { columns.push(@draw_row_headings()) }
   for column, heading in @headings {
     columns.push(draw_column(heading, @rows.map(row => row.cells[column]), @alignments[column]))
   }
 
   var text: Text = if @has_title() { "{@title.to_text()}\n" } else { "" }
-  first_line = if @has_column_headings() { 0 } else { heading_lines }
-  for line in first_line..heading_lines + @rows.size { text.add(draw_line(columns, line)) }
+  if not @column_groups.is_empty() { text.add(@draw_column_groups(edit columns)) }
+  if @has_column_headings() { text.add(draw_headings(columns)) }
+  for run in cut_into_runs(@row_groups, @rows.size) {
+    if run.group is some(group) {
+      text.add("{group.to_text()}\n")
+    } else if run.start > 0 {
+      text.add("\n")
+    }
+
+    for row in run.start..run.end { text.add(draw_line(columns, heading_lines + row)) }
+  }
 
   text
+}
+
+fn Page.draw_row_headings(self) -> DrawnColumn {
+  corner = Marked { text: @corner, markers: [] }
+  var column = draw_column(corner, @rows.map(row => row.heading), :left)
+  for group in @row_groups {
+    for row in group.on_page.first..=group.on_page.last {
+      column.lines[heading_lines + row].shift(group_indent)
+    }
+  }
+
+  column.widen(widest(column.lines) - column.width, :left)
+  column
+}
+
+// Returns the two lines above the columns' headings, and widens `columns` to make room for them.
+fn Page.draw_column_groups(self, edit columns: List<DrawnColumn>) -> Text {
+  // The rows' headings come first, if they're drawn.
+  offset = columns.size - @headings.size
+  var drawn = columns[..offset].map(column => DrawnColumn.blank(column.width))
+  for run in cut_into_runs(@column_groups, @headings.size) {
+    width = columns[offset + run.start..offset + run.end].sum(column => column.width + column_gap)
+      - column_gap
+    if run.group is some(group) {
+      var heading = draw_column(group.heading, [], :left)
+      heading.widen(max(width - heading.width, 0), :left)
+      columns[offset + run.end - 1].widen(heading.width - width, @alignments[run.end - 1])
+      drawn.push(heading)
+    } else {
+      drawn.push(DrawnColumn.blank(width))
+    }
+  }
+
+  draw_headings(drawn)
 }
 
 // A column starts with its heading and a rule.
@@ -42,14 +84,35 @@ const heading_lines = 2
 
 const column_gap = 2
 
+const group_indent = 2
+
 // The lines aren't padded, or one long cell would take its width again for every row.
 data DrawnColumn { width: Int, lines: List<Piece> }
+
+// Takes up room, and has no heading or rule.
+fn DrawnColumn.blank(width: Int) -> DrawnColumn {
+  DrawnColumn { width, lines: List.filled(heading_lines, Piece(0, "")) }
+}
+
+fn DrawnColumn.widen(edit self, extra: Int, align: Align) {
+  if align == :right {
+    for edit piece in @lines { piece.shift(extra) }
+  }
+
+  @width += extra
+  @lines[1] = Piece(0, "-".repeat(@width))
+}
 
 // A column's part of one line. `indent` and `end` are distances from the column's left edge.
 data Piece { indent: Int, text: Text, end: Int }
 
 fn Piece.new(indent: Int, take text: Text) -> Piece {
   Piece { indent, end: indent + unicode.display_width(text), text }
+}
+
+fn Piece.shift(edit self, distance: Int) {
+  @indent += distance
+  @end += distance
 }
 
 // In a column that's aligned right, the markers hang in a margin of their own, so that the figures
@@ -74,6 +137,8 @@ fn draw_column(heading: Marked, cells: [Marked], align: Align) -> DrawnColumn {
 }
 
 fn widest(pieces: [Piece]) -> Int { pieces.map(piece => piece.end).max() else 0 }
+
+fn draw_headings(columns: [DrawnColumn]) -> Text { draw_line(columns, 0) + draw_line(columns, 1) }
 
 // Spaces are only written once there's text to follow them, so none are left at the end.
 fn draw_line(columns: [DrawnColumn], line: Int) -> Text {

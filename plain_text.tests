@@ -83,3 +83,51 @@ test "whatever is between and around two words, a reader sees one space at most"
     }
   }
 }
+
+test "a long heading widens its group's last column, which keeps its alignment" {
+  var plans = wordy_table(1, 4)
+  for edit column in plans.columns { column = Column { heading: "ab", align: :right } }
+  plans.columns[3].align = :left
+  plans.column_groups = [
+    Group { heading: "大麦 and\nwheat", first: 1, last: 2 },
+    Group { heading: "Others", first: 3, last: 3 },
+  ]
+
+  expect annotate(plans, [])[0].to_text() == """
+    Plans
+               大麦 and wheat  Others
+               --------------  ------
+           ab   ab         ab  ab
+    ----  ---  ---  ---------  ------
+    Plan  yes  yes        yes  yes
+
+    """
+}
+
+test "a group of rows widens no column, and only a row after it is set apart" {
+  var plans = wordy_table(4, 1)
+  plans.row_groups = [Group { heading: "Plans for larger teams", first: 1, last: 1 }]
+  expect annotate(plans, [])[0].to_text() == """
+    Plans
+            Feature
+    ------  -------
+    Plan    yes
+    Plans for larger teams
+      Plan  yes
+
+    Plan    yes
+    Plan    yes
+
+    """
+}
+
+test "groups are drawn even if every other heading is blank" {
+  bare = Table {
+    columns: List.filled(2, Column { heading: "" }),
+    rows: List.filled(2, Row { cells: ["x", "y"] }),
+    column_groups: [Group { heading: "Left", first: 0, last: 0 }],
+    row_groups: [Group { heading: "Top", first: 0, last: 0 }],
+  }
+
+  expect annotate(bare, [])[0].to_text() == "Left\n----\nTop\nx     y\n\nx     y\n"
+}

@@ -16,7 +16,7 @@ fn random_text() -> Text {
 }
 
 // Leaves some columns or rows in no group, and lists the groups in any order.
-fn random_groups(count: Int) -> List<Group> {
+pub fn random_groups(count: Int) -> List<Group> {
   var groups = List<Group>(), first = 0
   while first < count {
     last = first + Sim.below(count - first)

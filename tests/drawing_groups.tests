@@ -1,0 +1,120 @@
+// Finds each cell in a drawn page as a reader would, and expects to see it under just its own
+// groups. It shares no logic with the code that draws them.
+import sim
+import tablenotes { Align, Cell, Column, Group, MarkedGroup, Page, Row, Table, annotate }
+import ./random_tables { random_breaks, random_groups, random_note }
+
+// A cell as it's seen, with the headings of its groups. A group that it doesn't have is empty.
+data Sighting { cell: Text, column_group: Text, row_group: Text }
+
+fn padded(name: Str) -> Text { name + "x".repeat(sim.one_of([0, 1, 4, 20])) }
+
+fn named_groups(count: Int) -> List<Group> {
+  random_groups(count).map(group => Group { ..group, heading: padded("G{group.first}") })
+}
+
+// Cells start with "@" and groups' headings with "G", so that they can be found, and no text has a
+// space.
+fn searchable_table() -> Table {
+  (width, height) = (1 + Sim.below(5), 1 + Sim.below(6))
+  headings: List<Text> = if Sim.below(3) == 0 { [""] } else { ["", "heading"] }
+  Table {
+    corner: sim.one_of(headings),
+    columns: List.filled_by(width, _ => Column {
+      heading: sim.one_of(headings),
+      align: sim.one_of(Align.all),
+    }),
+    rows: List.filled_by(height, row => Row {
+      heading: sim.one_of(headings),
+      cells: List.filled_by(width, column => padded("@{row}.{column}")),
+    }),
+    column_groups: named_groups(width),
+    row_groups: named_groups(height),
+  }
+}
+
+// Which group it is comes from the table, and only its markers from the page.
+fn expected_heading(groups: [Group], shown: [MarkedGroup], line: Int, start: Int) -> Text {
+  own = groups.first_where(group => group.first <= line <= group.last) else return ""
+  [marked] =
+    shown.filter(group => group.heading.text == own.heading) else panic("a page has a group once")
+  marked.heading.to_text() + if own.first < start { " (continued)" } else { "" }
+}
+
+fn expected_sightings(table: Table, page: Page) -> List<Sighting> {
+  var sightings = List<Sighting>()
+  for offset, row in page.rows {
+    for column, cell in row.cells {
+      sightings.push(Sighting {
+        cell: cell.to_text(),
+        column_group: expected_heading(table.column_groups, page.column_groups, column, 0),
+        row_group: expected_heading(
+          table.row_groups,
+          page.row_groups,
+          page.first_row + offset,
+          page.first_row,
+        ),
+      })
+    }
+  }
+
+  sightings
+}
+
+data Word { text: Text, start: Int, end: Int }
+
+fn words_in(line: Str) -> List<Word> {
+  var words = List<Word>(), start = 0
+  for text in line.split(' ') {
+    if text != "" { words.push(Word { text, start, end: start + text.size }) }
+    start += text.size + 1
+  }
+
+  words
+}
+
+// Each heading is given the width of the dashes under it.
+fn read_column_groups(headings: Str, dashes: Str) -> List<Word> {
+  var groups = words_in(headings)
+  expect groups.size == words_in(dashes).size
+  for at, rule in words_in(dashes) {
+    expect rule.text.trim_chars("-") == ""
+      and groups[at].start == rule.start
+      and groups[at].end <= rule.end
+    groups[at].end = rule.end
+  }
+
+  groups
+}
+
+fn read_text(source: Str, has_column_groups: Bool) -> List<Sighting> {
+  var lines = source.lines()
+  above = if has_column_groups { read_column_groups(lines.remove(0), lines.remove(0)) } else { [] }
+  var sightings = List<Sighting>(), row_group = ""
+  for line in lines {
+    if line == "" or line.starts_with("G") { row_group = line }
+    for word in words_in(line) {
+      if word.text.starts_with("heading") and line.contains("@") {
+        expect word.start == if row_group == "" { 0 } else { 2 }
+      }
+
+      if not word.text.starts_with("@") { continue }
+
+      touching = above.filter(group => group.start < word.end and word.start < group.end)
+      expect touching.all(group => group.start <= word.start and word.end <= group.end)
+      column_group = touching.map(group => group.text).join(" ")
+      sightings.push(Sighting { cell: word.text, column_group, row_group })
+    }
+  }
+
+  sightings
+}
+
+test "each cell of a random page is seen under just its own groups" (_run: u8) {
+  table = searchable_table()
+  notes = List.filled_by(Sim.below(5), _ => random_note(table))
+  for page in annotate(table, notes, random_breaks(table)) {
+    expected = expected_sightings(table, page)
+    expect read_text(page.to_text(), not table.column_groups.is_empty()) == expected
+  }
+}
