@@ -1,6 +1,7 @@
 // Draws pages as HTML. The caller's text is always escaped, and never read as markup.
 //
-// Cells are aligned by an attribute, which needs no style sheet and gives way to one.
+// Cells are aligned, and groups ruled off, by attributes, which need no style sheet and give way to
+// one.
 
 part of tablenotes
 
@@ -27,15 +28,55 @@ pub fn Marked.to_html(self) -> Html {
   if @markers.is_empty() { "{text}" } else { "{text}<sup>{@marker_list()}</sup>" }
 }
 
+// Returns the heading with its markers, as in "Nordic<sup>1</sup> (continued)".
+pub fn MarkedGroup.to_html(self) -> Html { "{@heading.to_html()}{@suffix()}" }
+
 fn Page.table_html(self) -> Html {
   has_row_headings = @has_row_headings()
   caption: Html = if @has_title() { "<caption>{@title.to_html()}</caption>\n" } else { "" }
-  head: Html = if @has_column_headings() { @head_html(has_row_headings) } else { "" }
-  rows = @rows.map(row => @row_html(row, has_row_headings))
-  "<table>\n{caption}{head}<tbody>\n{rows}</tbody>\n</table>\n"
+  head = @head_html(has_row_headings)
+  bodies = cut_into_runs(@row_groups, @rows.size).map(run => @body_html(run, has_row_headings))
+  if @column_groups.is_empty() and @row_groups.is_empty() {
+    "<table>\n{caption}{head}{bodies}</table>\n"
+  } else {
+    "<table rules=\"groups\">\n{caption}{head}{bodies}</table>\n"
+  }
 }
 
 fn Page.head_html(self, has_row_headings: Bool) -> Html {
+  has_headings = @has_column_headings()
+  headings: Html = if has_headings { @headings_html(has_row_headings) } else { "" }
+  if @column_groups.is_empty() {
+    return if has_headings { "<thead>\n{headings}</thead>\n" } else { "" }
+  }
+
+  // A heading's scope is the colgroup that it's in, so every column needs one.
+  var colgroups = List<Html>(), cells = List<Html>()
+  if has_row_headings {
+    colgroups.push("<colgroup span=\"1\"></colgroup>")
+    cells.push("<td></td>")
+  }
+
+  for run in cut_into_runs(@column_groups, @headings.size) {
+    for start in run.start..run.end by max_span {
+      span = min(run.end - start, max_span)
+      colgroups.push("<colgroup span=\"{span}\"></colgroup>")
+      if run.group is some(group) {
+        cells.push("<th scope=\"colgroup\" colspan=\"{span}\">{group.to_html()}</th>")
+      } else {
+        cells.push("<td colspan=\"{span}\"></td>")
+      }
+    }
+  }
+
+  "{colgroups}\n<thead>\n<tr>{cells}</tr>\n{headings}</thead>\n"
+}
+
+// A browser cuts a longer span down to this, which would put the next heading over the wrong
+// columns.
+const max_span = 1_000
+
+fn Page.headings_html(self, has_row_headings: Bool) -> Html {
   var cells = List<Html>()
   if has_row_headings {
     cells.push("<th scope=\"col\" align=\"left\">{legible(@corner)}</th>")
@@ -45,7 +86,17 @@ fn Page.head_html(self, has_row_headings: Bool) -> Html {
     cells.push("<th scope=\"col\" align=\"{@alignments[column]}\">{heading.to_html()}</th>")
   }
 
-  "<thead>\n<tr>{cells}</tr>\n</thead>\n"
+  "<tr>{cells}</tr>\n"
+}
+
+fn Page.body_html(self, run: Run, has_row_headings: Bool) -> Html {
+  rows = @rows[run.start..run.end].map(row => @row_html(row, has_row_headings))
+  group = run.group else return "<tbody>\n{rows}</tbody>\n"
+
+  // A heading needs a column, even if the table has none.
+  span = max(@headings.size + if has_row_headings { 1 } else { 0 }, 1)
+  heading: Html = "<th scope=\"rowgroup\" colspan=\"{span}\" align=\"left\">{group.to_html()}</th>"
+  "<tbody>\n<tr>{heading}</tr>\n{rows}</tbody>\n"
 }
 
 fn Page.row_html(self, row: MarkedRow, has_row_headings: Bool) -> Html {

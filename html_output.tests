@@ -55,6 +55,62 @@ test "a blank title, blank headings and an empty block of notes are left out" {
     """
 }
 
+test "groups have their scopes, and lines between them that need no style sheet" {
+  var plans = wordy_table(3, 3)
+  plans.column_groups = [Group { heading: "Extras", first: 1, last: 2 }]
+  plans.row_groups = [Group { heading: "<b>Small & co", first: 0, last: 1 }]
+  expect annotate(plans, [], [1])[1].to_html().text() == """
+    <div class="tablenotes">
+    <table rules="groups">
+    <caption>Plans</caption>
+    <colgroup span="1"></colgroup><colgroup span="1"></colgroup><colgroup span="2"></colgroup>
+    <thead>
+    <tr><td></td><td colspan="1"></td><th scope="colgroup" colspan="2">Extras</th></tr>
+    <tr><th scope="col" align="left"></th><th scope="col" align="left">Feature</th><th scope="col" align="left">Feature</th><th scope="col" align="left">Feature</th></tr>
+    </thead>
+    <tbody>
+    <tr><th scope="rowgroup" colspan="4" align="left">&lt;b&gt;Small &amp; co (continued)</th></tr>
+    <tr><th scope="row" align="left">Plan</th><td align="left">yes</td><td align="left">yes</td><td align="left">yes</td></tr>
+    </tbody>
+    <tbody>
+    <tr><th scope="row" align="left">Plan</th><td align="left">yes</td><td align="left">yes</td><td align="left">yes</td></tr>
+    </tbody>
+    </table>
+    </div>
+
+    """
+}
+
+test "a group's heading is escaped and made legible like any other text" (text: Text) {
+  var plans = wordy_table(1, 1)
+  plans.title = "<sup>\u{0}\u{202e}{text}"
+  plans.column_groups = [Group { heading: plans.title, first: 0, last: 0 }]
+  plans.row_groups = plans.column_groups
+  page = annotate(plans, [])[0]
+  expect page.to_html().text().count(page.title.to_html().text()) == 3
+}
+
+test "no heading over columns spans more of them than a browser allows" {
+  var plans = wordy_table(1, 2_502)
+  plans.column_groups = [Group { heading: "Wide", first: 1_001, last: 2_501 }]
+  expect annotate(plans, [])[0]
+    .to_html()
+    .text()
+    .contains(
+      `<tr><td></td><td colspan="1000"></td><td colspan="1"></td><th scope="colgroup" colspan="1000">Wide</th><th scope="colgroup" colspan="501">Wide</th></tr>`
+    )
+}
+
+test "a group of rows is drawn in a table that has no columns" {
+  bare = Table {
+    columns: [],
+    rows: [Row { cells: [] }],
+    row_groups: [Group { heading: "Top", first: 0, last: 0 }],
+  }
+
+  expect annotate(bare, [])[0].to_html().text().contains(`colspan="1" align="left">Top</th>`)
+}
+
 fn html_with_text_everywhere(text: Str) -> Text {
   table = Table {
     title: text,

@@ -1,5 +1,6 @@
 // Finds each cell in a drawn page as a reader would, and expects to see it under just its own
 // groups. It shares no logic with the code that draws them.
+import html
 import sim
 import tablenotes { Align, Cell, Column, Group, MarkedGroup, Page, Row, Table, annotate }
 import ./random_tables { random_breaks, random_groups, random_note }
@@ -110,11 +111,62 @@ fn read_text(source: Str, has_column_groups: Bool) -> List<Sighting> {
   sightings
 }
 
+// Puts markers in brackets, as the text has them, and expects every row to be equally wide.
+fn read_html(source: Str) -> List<Sighting> {
+  var sightings = List<Sighting>(), widths = Set<Int>(), colgroups = List<(Int, Int)>()
+  var above = Map<Int, Text>(), row_group = "", x = 0
+  var text = "", scope = "", span = 1, is_first_in_body = false
+  for token in html.tokens(source) {
+    match token {
+      :start(tag) if tag.name == "colgroup" => {
+        start = colgroups.sum(colgroup => colgroup.1)
+        colgroups.push((start, tag.get("span")?.to_int() else panic("a colgroup has a span")))
+      }
+      :start(tag) if tag.name is "th" | "td" => {
+        text = ""
+        scope = tag.get("scope") else ""
+        span = (tag.get("colspan") else "1").to_int() else panic("a span is a number")
+      }
+      :start(tag) if tag.name == "tbody" => {
+        row_group = ""
+        is_first_in_body = true
+      }
+      :start(tag) if tag.name == "sup" => text.add("[")
+      :end("sup") => text.add("]")
+      :text(run) => text.add(run)
+      :end("th" | "td") => {
+        expect text.starts_with("G") == (scope is "colgroup" | "rowgroup")
+        if scope == "colgroup" {
+          expect colgroups.has((x, span))
+          for column in x..x + span { above[column] = text }
+        } else if scope == "rowgroup" {
+          expect is_first_in_body and x == 0
+          row_group = text
+        } else if text.starts_with("@") {
+          sightings.push(Sighting { cell: text, column_group: above.get(x) else "", row_group })
+        }
+
+        x += span
+      }
+      :end("tr") => {
+        widths.add(replace(edit x, 0))
+        is_first_in_body = false
+      }
+      else => {}
+    }
+  }
+
+  if not colgroups.is_empty() { widths.add(colgroups.sum(colgroup => colgroup.1)) }
+  expect widths.size == 1
+  sightings
+}
+
 test "each cell of a random page is seen under just its own groups" (_run: u8) {
   table = searchable_table()
   notes = List.filled_by(Sim.below(5), _ => random_note(table))
   for page in annotate(table, notes, random_breaks(table)) {
     expected = expected_sightings(table, page)
     expect read_text(page.to_text(), not table.column_groups.is_empty()) == expected
+    expect read_html(page.to_html().text()) == expected
   }
 }
