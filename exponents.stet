@@ -4,7 +4,13 @@ part of tablenotes
 
 // Says whether a marker at each place would come after a number. The table is read once to make
 // this, however many notes ask about a place, or about the blank cells that follow it.
-type NumberIndex { title: Bool, columns: List<Bool>, rows: List<Bool>, cells: List<List<Bool>> }
+type NumberIndex {
+  title: Bool,
+  columns: List<Bool>,
+  rows: List<Bool>,
+  cells: List<List<Bool>>,
+  groups: Set<Place>,
+}
 
 fn NumberIndex.of(table: Table) -> NumberIndex {
   claim result.describes(table)
@@ -14,7 +20,19 @@ fn NumberIndex.of(table: Table) -> NumberIndex {
     columns: table.columns.map(column => has_digit(column.heading)),
     rows: table.rows.map(row => has_digit(row.heading)),
     cells: table.rows.map(row => row.cells_after_numbers()),
+    groups: table.groups_with_digits(),
   }
+}
+
+fn Table.groups_with_digits(self) -> Set<Place> {
+  var places = Set<Place>()
+  for axis in Axis.all {
+    for group in @groups(axis) {
+      if has_digit(group.heading) { places.add(:group(axis, group.span())) }
+    }
+  }
+
+  places
 }
 
 fn NumberIndex.follows_number(self, place: Place) -> Bool {
@@ -22,6 +40,7 @@ fn NumberIndex.follows_number(self, place: Place) -> Bool {
 
   match place {
     :title => @title
+    :group(_, _) => @groups.has(place)
     :column(column) => @columns[column]
     :row(row) => @rows[row]
     :cell(cell) => @cells[cell.row][cell.column]
@@ -81,6 +100,7 @@ spec fn NumberIndex.describes(self, table: Table) -> Bool {
 spec fn NumberIndex.has(self, place: Place) -> Bool {
   match place {
     :title => @title
+    :group(_, _) => @groups.has(place)
     :column(column) => @columns.get(column) == true
     :row(row) => @rows.get(row) == true
     :cell(cell) => @cells.get(cell.row) is some(row) and row.get(cell.column) == true

@@ -20,6 +20,8 @@ fn Table.has_in_text(self, part: Str) -> Bool {
 
   @title.contains(part)
     or @corner.contains(part)
+    or @column_groups.any(group => group.heading.contains(part))
+    or @row_groups.any(group => group.heading.contains(part))
     or @columns.any(column => column.heading.contains(part))
     or @rows.any(row => row.heading.contains(part) or row.cells.any(cell => cell.contains(part)))
 }

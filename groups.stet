@@ -24,13 +24,6 @@ fn Table.groups(self, axis: Axis) -> [Group] {
   }
 }
 
-fn Table.line_count(self, axis: Axis) -> Size {
-  match axis {
-    :columns => @columns.size
-    :rows => @rows.size
-  }
-}
-
 // Lists the cells of the group at this position in `column_groups`, column by column. If there's no
 // such group, `annotate` refuses them.
 pub fn Table.column_group_cells(self, position: Int) -> List<Cell> {
@@ -98,4 +91,15 @@ fn Group.fault(self, line_count: Size) -> GroupFault? {
   if looks_blank(@heading) { return :blank_heading }
   if @last < @first { return :covers_nothing }
   if @first < 0 or @last >= line_count { :outside_table } else { none }
+}
+
+spec fn Span.has(self, line: Int) -> Bool { @first <= line <= @last }
+
+spec fn Table.group_at(self, axis: Axis, line: Int) -> Group? {
+  opaque
+  @groups(axis).first_where(group => group.first <= line <= group.last)
+}
+
+spec fn Table.span_at(self, axis: Axis, line: Int) -> Span? {
+  if @group_at(axis, line) is some(group) { group.span() } else { none }
 }

@@ -31,7 +31,7 @@ fn Table.labeled_places(self) -> Set<Place> {
 // Returns the places to mark for a note on `cells`.
 //
 // The time this takes depends on the number of cells, and not on the size of the table.
-fn lift(table: Table, labeled: Set<Place>, cells: Set<Cell>) -> Set<Place> {
+fn lift(table: Table, groups: GroupIndex, labeled: Set<Place>, cells: Set<Cell>) -> Set<Place> {
   proved require every cell in cells { table.has_cell(cell) }
   proved require table.has_labels_at(labeled)
 
@@ -47,36 +47,42 @@ fn lift(table: Table, labeled: Set<Place>, cells: Set<Cell>) -> Set<Place> {
     return Set.of([Place.title])
   }
 
-  places_within(cells, lifted_columns(table, labeled, cells), lifted_rows(table, labeled, cells))
+  places_within(cells, Carriers {
+    column_groups: lifted_groups(table, groups, :columns, cells),
+    columns: lifted_columns(table, labeled, cells),
+    row_groups: lifted_groups(table, groups, :rows, cells),
+    rows: lifted_rows(table, labeled, cells),
+  })
 }
 
-// Puts each cell's marker on its column if that's one of `columns`, or else likewise on its row.
-fn places_within(cells: Set<Cell>, columns: Set<Int>, rows: Set<Int>) -> Set<Place> {
-  claim every cell in cells { covers(result, cell) }
-  claim every place in result { is_within(place, cells, columns, rows) }
+// The headings that can carry a note. A group is listed under each of its columns or rows.
+data Carriers {
+  column_groups: Map<Int, Span>,
+  columns: Set<Int>,
+  row_groups: Map<Int, Span>,
+  rows: Set<Int>,
+}
+
+fn Carriers.place_for(self, cell: Cell) -> Place {
+  if @column_groups.get(cell.column) is some(span) { return :group(:columns, span) }
+  if @columns.has(cell.column) { return :column(cell.column) }
+  if @row_groups.get(cell.row) is some(span) { return :group(:rows, span) }
+  if @rows.has(cell.row) { :row(cell.row) } else { :cell(cell) }
+}
+
+fn places_within(cells: Set<Cell>, carriers: Carriers) -> Set<Place> {
   claim every place: Place {
-    result.has(place) == any cell in cells { place == place_for(cell, columns, rows) }
+    result.has(place) == any cell in cells { place == carriers.place_for(cell) }
   }
 
   var places = Set<Place>()
   for cell in cells {
-    invariant every place in places { is_within(place, cells, columns, rows) }
-    invariant every done in cells { _rest.has(done) or covers(places, done) }
-    invariant every done in cells {
-      _rest.has(done) or places.has(place_for(done, columns, rows))
-    }
-
+    invariant every done in cells { _rest.has(done) or places.has(carriers.place_for(done)) }
     invariant every place in places {
-      any done in cells { place == place_for(done, columns, rows) }
+      any done in cells { place == carriers.place_for(done) }
     }
 
-    if columns.has(cell.column) {
-      places.add(:column(cell.column))
-    } else if rows.has(cell.row) {
-      places.add(:row(cell.row))
-    } else {
-      places.add(:cell(cell))
-    }
+    places.add(carriers.place_for(cell))
   }
 
   places
@@ -155,6 +161,34 @@ fn lifted_rows(table: Table, labeled: Set<Place>, cells: Set<Cell>) -> Set<Int> 
   rows
 }
 
+// A group is only tried from its first cell, so that it's scanned once. Its heading is never blank.
+fn lifted_groups(table: Table, groups: GroupIndex, axis: Axis, cells: Set<Cell>) -> Map<Int, Span> {
+  var spans = Map<Int, Span>()
+  for cell in cells {
+    (line, across) = if axis == :columns {
+      (cell.column, cell.row)
+    } else {
+      (cell.row, cell.column)
+    }
+
+    if across == 0 and groups.find(axis, line) is some(position) {
+      span = table.groups(axis)[position].span()
+      if line == span.first and has_group(table, cells, axis, span) {
+        for covered in span.first..span.last + 1 { spans[covered] = span }
+      }
+    }
+  }
+
+  spans
+}
+
+fn has_group(table: Table, cells: Set<Cell>, axis: Axis, span: Span) -> Bool {
+  match axis {
+    :columns => every column in span.first..=span.last { has_column(table, cells, column) }
+    :rows => every row in span.first..=span.last { has_row(table, cells, row) }
+  }
+}
+
 fn has_column(table: Table, cells: Set<Cell>, column: Int) -> Bool {
   claim if 0 <= column < table.columns.size { result == fills(table, cells, :column(column)) }
 
@@ -177,27 +211,22 @@ spec fn Table.has_labels_at(self, places: Set<Place>) -> Bool {
   every place: Place { places.has(place) == @is_labeled(place) }
 }
 
-spec fn is_within(place: Place, cells: Set<Cell>, columns: Set<Int>, rows: Set<Int>) -> Bool {
-  match place {
-    :title => false
-    :column(column) => columns.has(column)
-    :row(row) => rows.has(row)
-    :cell(cell) => cells.has(cell) and not columns.has(cell.column) and not rows.has(cell.row)
-  }
-}
-
-spec fn place_for(cell: Cell, columns: Set<Int>, rows: Set<Int>) -> Place {
-  if columns.has(cell.column) { return :column(cell.column) }
-  if rows.has(cell.row) { :row(cell.row) } else { :cell(cell) }
-}
-
 spec fn is_chosen(table: Table, cells: Set<Cell>, place: Place) -> Bool {
   any cell in cells { place == widest_carrier(table, cells, cell) }
 }
 
 spec fn widest_carrier(table: Table, cells: Set<Cell>, cell: Cell) -> Place {
   if can_carry(table, cells, :title) { return :title }
+  if table.span_at(:columns, cell.column) is some(span)
+      and can_carry(table, cells, :group(:columns, span)) {
+    return :group(:columns, span)
+  }
+
   if can_carry(table, cells, :column(cell.column)) { return :column(cell.column) }
+  if table.span_at(:rows, cell.row) is some(span) and can_carry(table, cells, :group(:rows, span)) {
+    return :group(:rows, span)
+  }
+
   if can_carry(table, cells, :row(cell.row)) { :row(cell.row) } else { :cell(cell) }
 }
 
@@ -206,9 +235,11 @@ spec fn covers(places: Set<Place>, cell: Cell) -> Bool {
     or places.has(:column(cell.column))
     or places.has(:row(cell.row))
     or places.has(:cell(cell))
+    or any place in places { place is :group(_, _) and Place.cell(cell).is_inside(place) }
 }
 
-// Whether a note is marked nowhere inside a title, a row or a column that could carry it instead.
+// Whether a note is marked nowhere inside a title, a group, a row or a column that could carry it
+// instead.
 spec fn is_lifted(table: Table, places: Set<Place>) -> Bool {
   every wide: Place {
     if table.is_labeled(wide) and covers_all_of(table, places, wide) {

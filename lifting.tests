@@ -1,7 +1,7 @@
 import ./samples { at, wordy_table }
 
 fn lifts_to(table: Table, cells: [Cell], places: [Place]) -> Bool {
-  lift(table, table.labeled_places(), Set.of(cells)) == Set.of(places)
+  lift(table, GroupIndex.of(table), table.labeled_places(), Set.of(cells)) == Set.of(places)
 }
 
 test "a note on part of a row or a column stays on its cells" {
@@ -43,4 +43,31 @@ test "a blank title or heading is passed over" {
 
   plans.rows[1].heading = blank
   expect lifts_to(plans, plans.all_cells(), [:row(0), :cell(at(1, 0)), :cell(at(1, 1))])
+}
+
+test "a group of one is tried before its column or row, even if that has no heading" {
+  var plans = wordy_table(2, 2)
+  plans.columns[1].heading = each("Feature", "")
+  plans.rows[1].heading = each("Plan", "")
+  plans.column_groups = [Group { heading: "Extra", first: 1, last: 1 }]
+  plans.row_groups = plans.column_groups
+  expect lifts_to(plans, plans.column_cells(1), [:group(:columns, Span { first: 1, last: 1 })])
+  expect lifts_to(plans, plans.row_cells(1), [:group(:rows, Span { first: 1, last: 1 })])
+}
+
+test "the title, then a column's group, then a column comes before a row's group" {
+  var plans = wordy_table(2, 2)
+  plans.column_groups = [Group { heading: "Both", first: 0, last: 1 }]
+  plans.row_groups = plans.column_groups
+  both = Span { first: 0, last: 1 }
+  expect lifts_to(plans, plans.all_cells(), [:title])
+
+  plans.title = ""
+  expect lifts_to(plans, plans.all_cells(), [:group(:columns, both)])
+
+  plans.column_groups = []
+  expect lifts_to(plans, plans.all_cells(), [:column(0), :column(1)])
+
+  plans.columns[1].heading = ""
+  expect lifts_to(plans, plans.all_cells(), [:column(0), :group(:rows, both)])
 }

@@ -13,7 +13,12 @@ data LiftedNote { text: Text, places: Set<Place> }
 data MarkedNote { text: Text, places: Set<Place>, marker: Marker }
 
 // Returns the notes that are on at least one cell, in reading order.
-fn mark_notes(table: Table, notes: [Note], styles: [Style]) -> List<MarkedNote> {
+fn mark_notes(
+  table: Table,
+  groups: GroupIndex,
+  notes: [Note],
+  styles: [Style],
+) -> List<MarkedNote> {
   claim if can_mark_anything(table, styles) { succeeds == notes_fit(table, notes) }
   claim succeeds == (notes_fit(table, notes) and all_have_styles(table, notes, styles))
   claim if succeeds { are_marked(table, notes, result) }
@@ -29,7 +34,7 @@ fn mark_notes(table: Table, notes: [Note], styles: [Style]) -> List<MarkedNote> 
     every note in result { is_first_used(notes, note.text) }
   }
 
-  lifted = in_reading_order(lift_notes(table, notes))
+  lifted = in_reading_order(lift_notes(table, groups, notes))
   prove every note in lifted {
     has_hazard(table, note.places) == is_ever_after_number(table, notes, note.text)
   } by {
@@ -56,7 +61,7 @@ fn mark_notes(table: Table, notes: [Note], styles: [Style]) -> List<MarkedNote> 
   marked
 }
 
-fn lift_notes(table: Table, notes: [Note]) -> List<LiftedNote> {
+fn lift_notes(table: Table, groups: GroupIndex, notes: [Note]) -> List<LiftedNote> {
   claim succeeds == notes_fit(table, notes)
   claim if succeeds {
     every note in result { is_placed(table, notes, note.text, note.places) }
@@ -78,7 +83,7 @@ fn lift_notes(table: Table, notes: [Note]) -> List<LiftedNote> {
   labeled = table.labeled_places()
   var lifted = List<LiftedNote>()
   for _, note in merged {
-    places = lift(table, labeled, note.cells)
+    places = lift(table, groups, labeled, note.cells)
 
     // The proof is found without this step, but takes most of a minute.
     proof chosen_places_belong(table, notes, note.text, note.cells, places)

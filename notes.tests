@@ -1,7 +1,11 @@
 import ./samples { at, note, refusal_of, wordy_table }
 
+fn marked_notes(table: Table, notes: [Note], styles: [Style]) -> List<MarkedNote> {
+  mark_notes(table, GroupIndex.of(table), notes, styles)
+}
+
 fn legend(table: Table, notes: [Note], styles: [Style] = [:numbers, :letters]) -> Text {
-  mark_notes(table, notes, styles).map(marked => "{marked.marker} {marked.text}").join(", ")
+  marked_notes(table, notes, styles).map(marked => "{marked.marker} {marked.text}").join(", ")
 }
 
 test "markers follow reading order after lifting, and not the order of the notes" {
@@ -48,12 +52,12 @@ test "a lifted note's style depends on the heading, and not on the cells" {
 
 test "notes with the same text are lifted together" {
   notes = [note("x", [at(0, 0)]), note("x", [at(0, 1), at(0, 1)])]
-  [marked] = mark_notes(wordy_table(2, 2), notes, [:numbers]) else panic("expected one note")
+  [marked] = marked_notes(wordy_table(2, 2), notes, [:numbers]) else panic("expected one note")
   expect marked.places.keys() == [Place.row(0)]
 }
 
 test "a repeated cell doesn't make a row whole" {
-  [marked] = mark_notes(wordy_table(2, 2), [note("x", [at(0, 0), at(0, 0)])], [:numbers])
+  [marked] = marked_notes(wordy_table(2, 2), [note("x", [at(0, 0), at(0, 0)])], [:numbers])
     else panic("expected one note")
   expect marked.places.keys() == [Place.cell(at(0, 0))]
 }

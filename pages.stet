@@ -186,8 +186,10 @@ fn NoteIndex.page(self, table: Table, groups: GroupIndex, start: Int, end: Int) 
     List.filled_by(end - start, offset => @marked_row(start + offset, table.rows[start + offset]))
   column_groups = @marked_groups(table, groups, :columns, 0, table.columns.size)
   row_groups = @marked_groups(table, groups, :rows, start, end)
-  footnotes =
-    in_lookup_order(markers_in(title, headings, rows).keys()).map(marker => @footnote(marker))
+  var markers = markers_in(title, headings, rows)
+  for group in column_groups { markers.extend(group.heading.markers) }
+  for group in row_groups { markers.extend(group.heading.markers) }
+  footnotes = in_lookup_order(markers.keys()).map(marker => @footnote(marker))
   alignments = table.columns.map(column => column.align)
   Page {
     title,
@@ -218,7 +220,7 @@ fn NoteIndex.marked_groups(
     group = table.groups(axis)[position]
     if line == max(group.first, start) {
       shown.push(MarkedGroup {
-        heading: Marked { text: group.heading, markers: [] },
+        heading: @marked(:group(axis, group.span()), group.heading),
         on_page: Span { first: line - start, last: min(group.last, end - 1) - start },
         in_table: group.span(),
         is_continued: group.first < start,

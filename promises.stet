@@ -73,7 +73,17 @@ spec fn belongs_at(table: Table, notes: [Note], text: Str, place: Place) -> Bool
 
 spec fn widest_place(table: Table, notes: [Note], text: Str, cell: Cell) -> Place {
   if suits(table, notes, text, :title) { return :title }
+  if table.span_at(:columns, cell.column) is some(span)
+      and suits(table, notes, text, :group(:columns, span)) {
+    return :group(:columns, span)
+  }
+
   if suits(table, notes, text, :column(cell.column)) { return :column(cell.column) }
+  if table.span_at(:rows, cell.row) is some(span)
+      and suits(table, notes, text, :group(:rows, span)) {
+    return :group(:rows, span)
+  }
+
   if suits(table, notes, text, :row(cell.row)) { :row(cell.row) } else { :cell(cell) }
 }
 
@@ -119,6 +129,8 @@ spec fn stands_out(table: Table, marker: Marker) -> Bool {
 spec fn Table.mentions(self, part: Str) -> Bool {
   @title.contains(part)
     or @corner.contains(part)
+    or (any group in @column_groups { group.heading.contains(part) })
+    or (any group in @row_groups { group.heading.contains(part) })
     or (any column in @columns { column.heading.contains(part) })
     or any row in @rows {
       row.heading.contains(part) or any cell in row.cells { cell.contains(part) }
@@ -218,9 +230,17 @@ spec fn Place.is_read_before(self, other: Place) -> Bool {
   match (self, other) {
     (_, :title) => false
     (:title, _) => true
+    (:group(:columns, a), :group(:columns, b)) => a.first < b.first
+    (_, :group(:columns, _)) => false
+    (:group(:columns, _), _) => true
     (:column(a), :column(b)) => a < b
     (_, :column(_)) => false
     (:column(_), _) => true
+    (:group(:rows, a), :group(:rows, b)) => a.first < b.first
+    (:group(:rows, a), :row(b)) => a.first <= b
+    (:group(:rows, a), :cell(b)) => a.first <= b.row
+    (:row(a), :group(:rows, b)) => a < b.first
+    (:cell(a), :group(:rows, b)) => a.row < b.first
     (:row(a), :row(b)) => a < b
     (:row(a), :cell(b)) => a <= b.row
     (:cell(a), :row(b)) => a.row < b

@@ -1,5 +1,6 @@
 // Places footnote markers on a table's cells, rows, columns or title. A note that covers a whole
-// row or column is marked once, on its heading, and each page explains the markers that it shows.
+// row, column or group is marked once, on its heading, and each page explains the markers that it
+// shows.
 
 pub module
 
@@ -85,7 +86,7 @@ pub fn annotate(
 
   groups = GroupIndex.of(table)
   bounds = page_bounds(table.rows.size, page_breaks)
-  marked = mark_notes(table, notes, styles)
+  marked = mark_notes(table, groups, notes, styles)
   pages = cut_into_pages(table, groups, marked, bounds)
   prove every page in pages { covers_exactly(table, notes, page) } by {
     shown_notes_cover(table, notes, marked, page)

@@ -22,13 +22,17 @@ pub data Row { heading: Text = "", cells: List<Text> }
 // Rows and columns count from 0, and headings aren't counted.
 pub data Cell { row: Int, column: Int }
 
-// A marker on the title applies to every cell, and one on a heading to that whole row or column.
-pub type Place = title | column(Int) | row(Int) | cell(Cell)
+// A marker on the title applies to every cell, and one on a heading to that whole group, row or
+// column. A group is known by what it covers, so the order that it's listed in makes no difference.
+pub type Place = title | group(Axis, Span) | column(Int) | row(Int) | cell(Cell)
 
 pub Place is Shown {
   fn text(self) -> Text {
     match self {
       :title => "the title"
+      :group(axis, span) if span.first == span.last =>
+        "the heading of the group of {axis.noun} {span.first}"
+      :group(axis, span) => "the heading of the group of {axis.noun}s {span.first} to {span.last}"
       :column(column) => "the heading of column {column}"
       :row(row) => "the heading of row {row}"
       :cell(cell) => "row {cell.row}, column {cell.column}"
@@ -36,11 +40,14 @@ pub Place is Shown {
   }
 }
 
-// Sorts places into reading order: the title, the columns' headings, and then each row in turn.
+// Sorts places into reading order: the title, the groups of columns, the columns' headings, and
+// then each row in turn, with a group's heading just before its first row.
 fn Place.reading_position(self) -> (Int, Int) {
   match self {
-    :title => (-1, -1)
+    :title => (-3, 0)
+    :group(:columns, span) => (-2, span.first)
     :column(column) => (-1, column)
+    :group(:rows, span) => (span.first, -2)
     :row(row) => (row, -1)
     :cell(cell) => (cell.row, cell.column)
   }
@@ -61,6 +68,7 @@ spec fn Table.is_even(self) -> Bool {
 spec fn Table.has_place(self, place: Place) -> Bool {
   match place {
     :title => true
+    :group(axis, span) => @span_at(axis, span.first) == span
     :column(column) => 0 <= column < @columns.size
     :row(row) => 0 <= row < @rows.size
     :cell(cell) => @has_cell(cell)
@@ -71,6 +79,7 @@ spec fn Table.has_place(self, place: Place) -> Bool {
 spec fn Place.is_possible(self) -> Bool {
   match self {
     :title => true
+    :group(_, span) => span.first >= 0
     :column(index) | :row(index) => index >= 0
     :cell(cell) => cell.row >= 0 and cell.column >= 0
   }
@@ -79,6 +88,7 @@ spec fn Place.is_possible(self) -> Bool {
 spec fn Table.text_at(self, place: Place) -> Str {
   match place {
     :title => @title
+    :group(axis, span) if @group_at(axis, span.first) is some(group) => group.heading
     :column(column) if 0 <= column < @columns.size => @columns[column].heading
     :row(row) if 0 <= row < @rows.size => @rows[row].heading
     :cell(cell) if 0 <= cell.row < @rows.size and 0 <= cell.column < @rows[cell.row].cells.size =>
@@ -95,6 +105,10 @@ spec fn Table.is_labeled(self, place: Place) -> Bool {
 spec fn Place.is_inside(self, wide: Place) -> Bool {
   match wide {
     :title => self is not :title
+    :group(:columns, span) => (self is :column(column) and span.has(column))
+      or (self is :cell(cell) and span.has(cell.column))
+    :group(:rows, span) =>
+      (self is :row(row) and span.has(row)) or (self is :cell(cell) and span.has(cell.row))
     :column(column) => self is :cell(cell) and cell.column == column
     :row(row) => self is :cell(cell) and cell.row == row
     :cell(_) => false

@@ -19,7 +19,8 @@ proof fn place_is_shown(table: Table, pages: [Page], place: Place) {
   claim any page in pages { page.shows(place) }
 
   match place {
-    :title | :column(_) => prove pages[0].shows(place)
+    :title | :group(:columns, _) | :column(_) => prove pages[0].shows(place)
+    :group(:rows, span) => rows_have_pages(pages, pages.size - 1, span.first)
     :row(row) => rows_have_pages(pages, pages.size - 1, row)
     :cell(cell) => rows_have_pages(pages, pages.size - 1, cell.row)
   }

@@ -55,7 +55,7 @@ pub fn random_table() -> Table {
   }
 }
 
-// Whole rows and columns would be rare if each cell were drawn by itself.
+// Whole rows, columns and groups would be rare if each cell were drawn by itself.
 pub fn random_note(table: Table) -> Note {
   var cells = table.all_cells().filter(_ => Sim.below(5) == 0)
   for row in 0..table.rows.size {
@@ -64,6 +64,14 @@ pub fn random_note(table: Table) -> Note {
 
   for column in 0..table.columns.size {
     if Sim.below(4) == 0 { cells.append(table.column_cells(column)) }
+  }
+
+  for group in 0..table.row_groups.size {
+    if Sim.below(4) == 0 { cells.append(table.row_group_cells(group)) }
+  }
+
+  for group in 0..table.column_groups.size {
+    if Sim.below(4) == 0 { cells.append(table.column_group_cells(group)) }
   }
 
   Note { text: "note {Sim.below(6)}", cells }

@@ -13,11 +13,27 @@ data Spot { place: Place, marked: Marked, last_text: Text }
 // Lists a page in reading order. `last_text` is what a reader has just read on that line.
 fn spots(page: Page) -> List<Spot> {
   var all: List<Spot> = [Spot { place: :title, marked: page.title, last_text: page.title.text }]
+  for group in page.column_groups {
+    all.push(Spot {
+      place: :group(:columns, group.in_table),
+      marked: group.heading,
+      last_text: group.heading.text,
+    })
+  }
+
   for column, marked in page.headings {
     all.push(Spot { place: :column(column), marked, last_text: marked.text })
   }
 
   for offset, line in page.rows {
+    for group in page.row_groups.filter(group => group.on_page.first == offset) {
+      all.push(Spot {
+        place: :group(:rows, group.in_table),
+        marked: group.heading,
+        last_text: group.heading.text,
+      })
+    }
+
     row = page.first_row + offset
     var last_text = copy line.heading.text
     all.push(Spot { place: :row(row), marked: line.heading, last_text })
@@ -35,9 +51,7 @@ fn cells_under(table: Table, place: Place) -> List<Cell> {
   for row in 0..table.rows.size {
     for column in 0..table.columns.size {
       cell = Cell { row, column }
-      if place is :title or place == :row(row) or place == :column(column) or place == :cell(cell) {
-        cells.push(cell)
-      }
+      if place == :cell(cell) or is_inside(:cell(cell), place) { cells.push(cell) }
     }
   }
 
@@ -93,8 +107,40 @@ fn expect_widest(table: Table, notes: [Note], page: Page) {
 fn is_inside(place: Place, wider: Place) -> Bool {
   match place {
     :title => false
-    :row(_) | :column(_) => wider is :title
-    :cell(cell) => wider is :title or wider == :row(cell.row) or wider == :column(cell.column)
+    :group(_, _) => wider is :title
+    :row(row) =>
+      wider is :title or (wider is :group(:rows, span) and span.first <= row <= span.last)
+    :column(column) =>
+      wider is :title or (wider is :group(:columns, span) and span.first <= column <= span.last)
+    :cell(cell) => [Place.row(cell.row), :column(cell.column)].any(
+      line => wider == line or is_inside(line, wider)
+    )
+  }
+}
+
+table turn_of(place: Place) -> Int {
+  :title              => 0
+  :group(:columns, _) => 1
+  :column(_)          => 2
+  :group(:rows, _)    => 3
+  :row(_)             => 4
+  :cell(_)            => 5
+}
+
+// A note is at the first accurate place for each of its cells, and nowhere else. The page has to
+// hold the whole table.
+fn expect_first_accurate_places(table: Table, notes: [Note], page: Page) {
+  for footnote in page.footnotes {
+    cells = attached(notes, footnote.text)
+    accurate = spots(page)
+      .filter(spot => spot.place is :cell(_) or not blanks.has(spot.marked.text))
+      .map(spot => (spot.place, Set.of(cells_under(table, spot.place))))
+      .filter(((_, under)) => cells.has_all(under))
+      .sorted_by(((place, _)) => turn_of(place))
+
+    chosen = cells.filter_map(cell => accurate.first_where(((_, under)) => under.has(cell))?.0)
+    marked = spots(page).filter(spot => spot.marked.markers.has(footnote.marker))
+    expect Set.of(marked.map(spot => spot.place)) == Set.of(chosen)
   }
 }
 
@@ -226,6 +272,7 @@ fn expect_every_rule(table: Table, notes: [Note], page_breaks: [Int], styles: [S
   expect_same_table(table, page_breaks, pages)
   expect_markers_in_order(pages, styles)
   expect_ties_in_callers_order(notes, pages)
+  expect_first_accurate_places(table, notes, annotate(table, notes, [], styles)[0])
   for page in pages {
     expect_under_own_groups(table.column_groups, page.column_groups, 0, page.headings.size)
     expect_under_own_groups(table.row_groups, page.row_groups, page.first_row, page.rows.size)
@@ -321,4 +368,25 @@ test "the rules hold whichever symbols the table has, and wherever it has them" 
   notes =
     List.filled_by(13, at => Note { text: "note *{at}", cells: [Cell { row: 0, column: at % 2 }] })
   expect_every_rule(table, notes, [1], [:symbols, :numbers, :letters])
+}
+
+test "the rules hold for every set of cells in a table of three by three that has groups" {
+  table = Table {
+    columns: [
+      Column { heading: "word" },
+      Column { heading: each("", "word") },
+      Column { heading: "word" },
+    ],
+    rows: List.filled(3, Row { heading: "word", cells: ["word", "12", ""] }),
+    column_groups: [Group { heading: "12", first: 1, last: 2 }],
+    row_groups: [
+      Group { heading: "0.05*", first: 2, last: 2 },
+      Group { heading: "word", first: 0, last: 1 },
+    ],
+  }
+
+  for bits in 0..512 {
+    cells = table.all_cells().filter(cell => ((bits >> (cell.row * 3 + cell.column)) & 1) == 1)
+    expect_every_rule(table, [Note { text: "note", cells }], [1], [:numbers, :symbols])
+  }
 }
