@@ -5,6 +5,9 @@ test "a refusal says what to mend" {
     == "note 2 is on row 9, column 1, outside the table"
   expect Refusal.would_be_exponent("Revised.", :column(0)).text()
     == "the note \"Revised.\" needs letters or symbols, since a numeric marker on the heading of column 0 could be read as an exponent"
+  expect Refusal.would_be_exponent("Provisional.", :group(:columns, Span { first: 2, last: 3 }))
+      .text()
+    == "the note \"Provisional.\" needs letters or symbols, since a numeric marker on the heading of the group of columns 2 to 3 could be read as an exponent"
   expect Refusal.no_free_symbol("Local.", none).text()
     == "the note \"Local.\" needs numbers or letters, since every symbol is already in the table's own text"
   expect Refusal.no_free_symbol("Guessed.", Place.cell(at(0, 1))).text()
