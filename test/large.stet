@@ -1,6 +1,6 @@
 // Annotates and draws tables far larger than a printed report, so that work which grows faster than
 // the table would show up as a script that doesn't finish.
-import tablenotes { Cell, Column, Note, Row, Table }
+import tablenotes { Cell, Column, Group, Note, Row, Table }
 
 fn figures(rows: Size, columns: Size) -> Table {
   Table {
@@ -34,8 +34,35 @@ fn check_size(rows: Size, columns: Size, page_size: Int) {
   }
 }
 
+fn pairs(count: Size) -> List<Group> {
+  List.filled_by(count / 2, at => Group { heading: "Pair", first: 2 * at, last: 2 * at + 1 })
+}
+
+// Groups every two rows and every two columns, and gives each group a note of its own.
+fn check_groups(rows: Size, columns: Size, page_size: Int) {
+  table = Table { ..figures(rows, columns), column_groups: pairs(columns), row_groups: pairs(rows) }
+  notes = List.filled_by(columns / 2, at => Note {
+    text: "Columns {at}.",
+    cells: table.column_group_cells(at),
+  }) + List.filled_by(rows / 2, at => Note { text: "Rows {at}.", cells: table.row_group_cells(at) })
+
+  page_breaks = List.filled_by(rows / page_size, page => page * page_size)
+  footnotes = columns / 2 + page_size / 2
+  for page in tablenotes.annotate(table, notes, page_breaks) {
+    // The groups of columns take two more lines, and each group of rows takes one.
+    if page.to_text().count("\n") != 6 + page_size + page_size / 2 + footnotes {
+      panic("the text is wrong")
+    }
+
+    if page.to_html().text().count("<sup>") != 2 * footnotes { panic("the HTML is wrong") }
+  }
+}
+
 fn main() {
   check_size(rows: 100_000, columns: 10, page_size: 50)
   check_size(rows: 100_000, columns: 10, page_size: 100_000)
   check_size(rows: 10, columns: 100_000, page_size: 10)
+  check_groups(rows: 100_000, columns: 10, page_size: 50)
+  check_groups(rows: 100_000, columns: 10, page_size: 100_000)
+  check_groups(rows: 10, columns: 100_000, page_size: 10)
 }
