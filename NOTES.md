@@ -40,6 +40,6 @@ None.
 - In text, markers are in brackets, whitespace in a cell or a note becomes single spaces, control characters become U+FFFD, and marks that change the direction of text are left out. Long lines aren't wrapped.
 - In text, a group of columns has its heading at its left edge, over dashes as wide as the group. If the heading and its markers don't fit, the group's last column widens, and keeps its alignment.
 - In text, a group of rows has its heading on a line of its own, which widens no column, and its rows' headings are indented by two spaces. An empty line comes before a row in no group that follows a group on the same page.
-- In HTML, a group of columns is one heading that spans them, and a group of rows is a body that starts with a heading across the table. Lines between the groups show what each covers, with no style sheet.
+- In HTML, a group of columns is one heading that spans them, and a group of rows is a body that starts with a heading across the table. To show what each covers with no style sheet, a page that has groups has borders, and an empty row wherever the text has its empty line after a group.
 - A browser lets a heading span 1,000 columns at most, so in HTML a wider group repeats its heading for each 1,000.
 - In HTML, control characters other than whitespace become U+FFFD, and a right-to-left override (U+202E) is left out. Other direction marks are kept.

@@ -1,7 +1,8 @@
 // Draws pages as HTML. The caller's text is always escaped, and never read as markup.
 //
-// Cells are aligned, and groups ruled off, by attributes, which need no style sheet and give way to
-// one.
+// Cells are aligned, and given borders if there are groups, by attributes, which need no style
+// sheet and give way to one. With `style` or `rules`, every caller would have to trust this
+// package.
 
 part of tablenotes
 
@@ -39,7 +40,7 @@ fn Page.table_html(self) -> Html {
   if @column_groups.is_empty() and @row_groups.is_empty() {
     "<table>\n{caption}{head}{bodies}</table>\n"
   } else {
-    "<table rules=\"groups\">\n{caption}{head}{bodies}</table>\n"
+    "<table border=\"1\">\n{caption}{head}{bodies}</table>\n"
   }
 }
 
@@ -91,12 +92,19 @@ fn Page.headings_html(self, has_row_headings: Bool) -> Html {
 
 fn Page.body_html(self, run: Run, has_row_headings: Bool) -> Html {
   rows = @rows[run.start..run.end].map(row => @row_html(row, has_row_headings))
-  group = run.group else return "<tbody>\n{rows}</tbody>\n"
 
   // A heading needs a column, even if the table has none.
   span = max(@headings.size + if has_row_headings { 1 } else { 0 }, 1)
-  heading: Html = "<th scope=\"rowgroup\" colspan=\"{span}\" align=\"left\">{group.to_html()}</th>"
-  "<tbody>\n<tr>{heading}</tr>\n{rows}</tbody>\n"
+  opening: Html = if run.group is some(group) {
+    "<tr><th scope=\"rowgroup\" colspan=\"{span}\" align=\"left\">{group.to_html()}</th></tr>\n"
+  } else if run.start > 0 {
+    // The end of a body can't be seen, so these rows would seem to be in the group above them.
+    "<tr aria-hidden=\"true\"><td colspan=\"{span}\">&nbsp;</td></tr>\n"
+  } else {
+    ""
+  }
+
+  "<tbody>\n{opening}{rows}</tbody>\n"
 }
 
 fn Page.row_html(self, row: MarkedRow, has_row_headings: Bool) -> Html {

@@ -55,13 +55,13 @@ test "a blank title, blank headings and an empty block of notes are left out" {
     """
 }
 
-test "groups have their scopes, and lines between them that need no style sheet" {
+test "groups have their scopes, and borders and a gap that need no style sheet" {
   var plans = wordy_table(3, 3)
   plans.column_groups = [Group { heading: "Extras", first: 1, last: 2 }]
   plans.row_groups = [Group { heading: "<b>Small & co", first: 0, last: 1 }]
   expect annotate(plans, [], [1])[1].to_html().text() == """
     <div class="tablenotes">
-    <table rules="groups">
+    <table border="1">
     <caption>Plans</caption>
     <colgroup span="1"></colgroup><colgroup span="1"></colgroup><colgroup span="2"></colgroup>
     <thead>
@@ -73,6 +73,7 @@ test "groups have their scopes, and lines between them that need no style sheet"
     <tr><th scope="row" align="left">Plan</th><td align="left">yes</td><td align="left">yes</td><td align="left">yes</td></tr>
     </tbody>
     <tbody>
+    <tr aria-hidden="true"><td colspan="4">&nbsp;</td></tr>
     <tr><th scope="row" align="left">Plan</th><td align="left">yes</td><td align="left">yes</td><td align="left">yes</td></tr>
     </tbody>
     </table>

@@ -114,7 +114,7 @@ fn read_text(source: Str, has_column_groups: Bool) -> List<Sighting> {
 // Puts markers in brackets, as the text has them, and expects every row to be equally wide.
 fn read_html(source: Str) -> List<Sighting> {
   var sightings = List<Sighting>(), widths = Set<Int>(), colgroups = List<(Int, Int)>()
-  var above = Map<Int, Text>(), row_group = "", x = 0
+  var above = Map<Int, Text>(), row_group = "", body_heading = "", x = 0
   var text = "", scope = "", span = 1, is_first_in_body = false
   for token in html.tokens(source) {
     match token {
@@ -128,7 +128,7 @@ fn read_html(source: Str) -> List<Sighting> {
         span = (tag.get("colspan") else "1").to_int() else panic("a span is a number")
       }
       :start(tag) if tag.name == "tbody" => {
-        row_group = ""
+        body_heading = ""
         is_first_in_body = true
       }
       :start(tag) if tag.name == "sup" => text.add("[")
@@ -142,7 +142,12 @@ fn read_html(source: Str) -> List<Sighting> {
         } else if scope == "rowgroup" {
           expect is_first_in_body and x == 0
           row_group = text
+          body_heading = text
+        } else if text == "\u{a0}" {
+          row_group = ""
         } else if text.starts_with("@") {
+          // The eye goes by the last heading or gap, and a screen reader by the body.
+          expect row_group == body_heading
           sightings.push(Sighting { cell: text, column_group: above.get(x) else "", row_group })
         }
 

@@ -164,7 +164,7 @@ test "in HTML, a group's markers are its heading's superscript" {
   table.row_groups[1].heading = "<b>Baltic & co"
   expect annotate(table, jobless_notes())[0].to_html().text() == """
     <div class="tablenotes">
-    <table rules="groups">
+    <table border="1">
     <caption>Jobless</caption>
     <colgroup span="1"></colgroup><colgroup span="2"></colgroup><colgroup span="2"></colgroup>
     <thead>
@@ -182,6 +182,7 @@ test "in HTML, a group's markers are its heading's superscript" {
     <tr><th scope="row" align="left">Latvia</th><td align="right">8.0</td><td align="right">5.8</td><td align="right">7.7</td><td align="right">5.6</td></tr>
     </tbody>
     <tbody>
+    <tr aria-hidden="true"><td colspan="5">&nbsp;</td></tr>
     <tr><th scope="row" align="left">All<sup>2</sup></th><td align="right">5.4</td><td align="right">5.0</td><td align="right">5.2</td><td align="right">4.8</td></tr>
     </tbody>
     </table>
