@@ -9,10 +9,13 @@ type NumberIndex {
   columns: List<Bool>,
   rows: List<Bool>,
   cells: List<List<Bool>>,
-  groups: Set<Place>,
+  column_groups: Set<Span>,
+  row_groups: Set<Span>,
 }
 
 fn NumberIndex.of(table: Table) -> NumberIndex {
+  proved require table.has_sound_groups()
+
   claim result.describes(table)
 
   NumberIndex {
@@ -20,19 +23,37 @@ fn NumberIndex.of(table: Table) -> NumberIndex {
     columns: table.columns.map(column => has_digit(column.heading)),
     rows: table.rows.map(row => has_digit(row.heading)),
     cells: table.rows.map(row => row.cells_after_numbers()),
-    groups: table.groups_with_digits(),
+    column_groups: table.groups_with_digits(:columns),
+    row_groups: table.groups_with_digits(:rows),
   }
 }
 
-fn Table.groups_with_digits(self) -> Set<Place> {
-  var places = Set<Place>()
-  for axis in Axis.all {
-    for group in @groups(axis) {
-      if has_digit(group.heading) { places.add(:group(axis, group.span())) }
+fn Table.groups_with_digits(self, axis: Axis) -> Set<Span> {
+  proved require @has_sound_groups()
+
+  claim every span: Span {
+    if @group_at(axis, span.first) is some(group) and group.span() == span {
+      result.has(span) == is_number(group.heading)
+        and if has_ascii_digit(group.heading) { result.has(span) }
     }
   }
 
-  places
+  proof groups_are_listed(self, axis)
+  var spans = Set<Span>()
+  for at, group in @groups(axis) {
+    invariant every span: Span {
+      spans.has(span)
+        == any done in @groups(axis)[..at] { done.span() == span and is_number(done.heading) }
+    }
+
+    invariant every done in @groups(axis)[..at] {
+      if has_ascii_digit(done.heading) { is_number(done.heading) }
+    }
+
+    if has_digit(group.heading) { spans.add(group.span()) }
+  }
+
+  spans
 }
 
 fn NumberIndex.follows_number(self, place: Place) -> Bool {
@@ -40,7 +61,8 @@ fn NumberIndex.follows_number(self, place: Place) -> Bool {
 
   match place {
     :title => @title
-    :group(_, _) => @groups.has(place)
+    :group(:columns, span) => @column_groups.has(span)
+    :group(:rows, span) => @row_groups.has(span)
     :column(column) => @columns[column]
     :row(row) => @rows[row]
     :cell(cell) => @cells[cell.row][cell.column]
@@ -100,7 +122,8 @@ spec fn NumberIndex.describes(self, table: Table) -> Bool {
 spec fn NumberIndex.has(self, place: Place) -> Bool {
   match place {
     :title => @title
-    :group(_, _) => @groups.has(place)
+    :group(:columns, span) => @column_groups.has(span)
+    :group(:rows, span) => @row_groups.has(span)
     :column(column) => @columns.get(column) == true
     :row(row) => @rows.get(row) == true
     :cell(cell) => @cells.get(cell.row) is some(row) and row.get(cell.column) == true

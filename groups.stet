@@ -27,9 +27,19 @@ fn Table.groups(self, axis: Axis) -> [Group] {
 // Lists the cells of the group at this position in `column_groups`, column by column. If there's no
 // such group, `annotate` refuses them.
 pub fn Table.column_group_cells(self, position: Int) -> List<Cell> {
+  claim if @column_groups.get(position) is some(group) {
+    every cell: Cell {
+      result.has(cell) == (@has_cell(cell) and group.span().has(cell.column))
+    }
+  }
+
   group = @column_groups.get(position) else return @column_cells(-1)
   var cells = List<Cell>()
   for column in max(group.first, 0)..min(group.last, @columns.size - 1) + 1 {
+    invariant every cell: Cell {
+      cells.has(cell) == (@has_cell(cell) and group.first <= cell.column < column)
+    }
+
     cells.append(@column_cells(column))
   }
 
@@ -39,9 +49,19 @@ pub fn Table.column_group_cells(self, position: Int) -> List<Cell> {
 // Lists the cells of the group at this position in `row_groups`, row by row. If there's no such
 // group, `annotate` refuses them.
 pub fn Table.row_group_cells(self, position: Int) -> List<Cell> {
+  claim if @row_groups.get(position) is some(group) {
+    every cell: Cell {
+      result.has(cell) == (@has_cell(cell) and group.span().has(cell.row))
+    }
+  }
+
   group = @row_groups.get(position) else return @row_cells(-1)
   var cells = List<Cell>()
   for row in max(group.first, 0)..min(group.last, @rows.size - 1) + 1 {
+    invariant every cell: Cell {
+      cells.has(cell) == (@has_cell(cell) and group.first <= cell.row < row)
+    }
+
     cells.append(@row_cells(row))
   }
 
@@ -53,10 +73,15 @@ type GroupIndex { columns: Map<Int, Int>, rows: Map<Int, Int> }
 
 // Refuses a table that has a malformed group.
 fn GroupIndex.of(table: Table) -> GroupIndex {
-  GroupIndex {
+  claim succeeds == table.has_sound_groups()
+  claim if succeeds { result.describes(table) }
+
+  index = GroupIndex {
     columns: index_groups(:columns, table.column_groups, table.columns.size),
     rows: index_groups(:rows, table.row_groups, table.rows.size),
   }
+
+  index
 }
 
 // Returns the position of this line's group, if it has one.
@@ -68,13 +93,27 @@ fn GroupIndex.find(self, axis: Axis, line: Int) -> Int? {
 }
 
 fn index_groups(axis: Axis, groups: [Group], line_count: Size) -> Map<Int, Int> {
+  claim succeeds == are_sound(groups, line_count)
+  claim if succeeds { lists_groups(result, groups) }
+
   var positions = Map<Int, Int>()
   for position, group in groups {
+    invariant are_sound(groups[..position], line_count)
+    invariant lists_groups(positions, groups[..position])
+
+    spec before = positions
     if group.fault(line_count) is some(fault) {
       fail Refusal.bad_group(GroupName.of(axis, groups, position), fault)
     }
 
     for line in group.first..group.last + 1 {
+      invariant every other: Int {
+        positions.get(other)
+          == if group.first <= other < line { position } else { before.get(other) }
+      }
+
+      invariant every other in group.first..line { not before.has(other) }
+
       if positions.get(line) is some(earlier) {
         other = GroupName.of(axis, groups, earlier)
         fail Refusal.bad_group(GroupName.of(axis, groups, position), :overlaps(other))
@@ -91,6 +130,49 @@ fn Group.fault(self, line_count: Size) -> GroupFault? {
   if looks_blank(@heading) { return :blank_heading }
   if @last < @first { return :covers_nothing }
   if @first < 0 or @last >= line_count { :outside_table } else { none }
+}
+
+spec fn Table.has_sound_groups(self) -> Bool {
+  opaque
+  are_sound(@column_groups, @columns.size) and are_sound(@row_groups, @rows.size)
+}
+
+// Each group has a heading, covers some of the lines and nothing else, and overlaps no other.
+spec fn are_sound(groups: [Group], line_count: Int) -> Bool {
+  (every group in groups {
+    not is_unseen(group.heading) and 0 <= group.first <= group.last < line_count
+  })
+    and every j in 0..groups.size {
+      every i in 0..j {
+        groups[i].last < groups[j].first or groups[j].last < groups[i].first
+      }
+    }
+}
+
+spec fn lists_groups(positions: Map<Int, Int>, groups: [Group]) -> Bool {
+  (every line, at in positions {
+    0 <= at < groups.size and groups[at].first <= line <= groups[at].last
+  })
+    and every at, group in groups {
+      every line in group.first..=group.last { positions.get(line) == at }
+    }
+}
+
+spec fn GroupIndex.describes(self, table: Table) -> Bool {
+  opaque
+  table.has_sound_groups() and every axis: Axis {
+    every line: Int {
+      if @find(axis, line) is some(at) {
+        0 <= at < table.groups(axis).size and table.group_at(axis, line) == table.groups(axis)[at]
+      } else {
+        table.group_at(axis, line) is none
+      }
+    }
+  }
+}
+
+spec fn Table.line_count(self, axis: Axis) -> Int {
+  if axis == :columns { @columns.size } else { @rows.size }
 }
 
 spec fn Span.has(self, line: Int) -> Bool { @first <= line <= @last }

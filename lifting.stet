@@ -2,8 +2,8 @@
 
 part of tablenotes
 
-// Returns the places that a note can be lifted to. A blank title or heading is passed over, since a
-// marker that stands alone there wouldn't say what it applies to.
+// Returns the places, other than groups, that a note can be lifted to. A blank title or heading is
+// passed over, since a marker that stands alone there wouldn't say what it applies to.
 fn Table.labeled_places(self) -> Set<Place> {
   claim @has_labels_at(result)
 
@@ -11,7 +11,7 @@ fn Table.labeled_places(self) -> Set<Place> {
   if not looks_blank(@title) { places.add(:title) }
   for at, column in @columns {
     invariant every place: Place {
-      places.has(place) == (@is_labeled(place) and place.is_read_before(:column(at)))
+      places.has(place) == (@has_own_label(place) and place.is_read_before(:column(at)))
     }
 
     if not looks_blank(column.heading) { places.add(:column(at)) }
@@ -19,7 +19,7 @@ fn Table.labeled_places(self) -> Set<Place> {
 
   for at, row in @rows {
     invariant every place: Place {
-      places.has(place) == (@is_labeled(place) and place.is_read_before(:row(at)))
+      places.has(place) == (@has_own_label(place) and place.is_read_before(:row(at)))
     }
 
     if not looks_blank(row.heading) { places.add(:row(at)) }
@@ -33,7 +33,7 @@ fn Table.labeled_places(self) -> Set<Place> {
 // The time this takes depends on the number of cells, and not on the size of the table.
 fn lift(table: Table, groups: GroupIndex, labeled: Set<Place>, cells: Set<Cell>) -> Set<Place> {
   proved require every cell in cells { table.has_cell(cell) }
-  proved require table.has_labels_at(labeled)
+  proved require table.has_labels_at(labeled) and groups.describes(table)
 
   claim every cell: Cell {
     if table.has_cell(cell) { covers(result, cell) == cells.has(cell) }
@@ -44,15 +44,25 @@ fn lift(table: Table, groups: GroupIndex, labeled: Set<Place>, cells: Set<Cell>)
   claim every place: Place { result.has(place) == is_chosen(table, cells, place) }
 
   if not cells.is_empty() and has_every_row(table, cells) and labeled.has(:title) {
-    return Set.of([Place.title])
+    places = Set.of([Place.title])
+    proof chosen_places_are_right(table, cells, places)
+    return places
   }
 
-  places_within(cells, Carriers {
+  carriers = Carriers {
     column_groups: lifted_groups(table, groups, :columns, cells),
     columns: lifted_columns(table, labeled, cells),
     row_groups: lifted_groups(table, groups, :rows, cells),
     rows: lifted_rows(table, labeled, cells),
-  })
+  }
+
+  prove every cell in cells {
+    carriers.place_for(cell) == widest_carrier(table, cells, cell)
+  }
+
+  places = places_within(cells, carriers)
+  proof chosen_places_are_right(table, cells, places)
+  places
 }
 
 // The headings that can carry a note. A group is listed under each of its columns or rows.
@@ -163,8 +173,21 @@ fn lifted_rows(table: Table, labeled: Set<Place>, cells: Set<Cell>) -> Set<Int> 
 
 // A group is only tried from its first cell, so that it's scanned once. Its heading is never blank.
 fn lifted_groups(table: Table, groups: GroupIndex, axis: Axis, cells: Set<Cell>) -> Map<Int, Span> {
+  proved require every cell in cells { table.has_cell(cell) }
+  proved require groups.describes(table)
+
+  claim every line: Int { result.get(line) == filled_span(table, cells, axis, line) }
+
+  proof groups_are_tidy(table)
   var spans = Map<Int, Span>()
   for cell in cells {
+    invariant every line, span in spans { filled_span(table, cells, axis, line) == span }
+    invariant every line: Int {
+      if filled_span(table, cells, axis, line) is some(span) {
+        _rest.has(first_cell(axis, span)) or spans.has(line)
+      }
+    }
+
     (line, across) = if axis == :columns {
       (cell.column, cell.row)
     } else {
@@ -174,7 +197,14 @@ fn lifted_groups(table: Table, groups: GroupIndex, axis: Axis, cells: Set<Cell>)
     if across == 0 and groups.find(axis, line) is some(position) {
       span = table.groups(axis)[position].span()
       if line == span.first and has_group(table, cells, axis, span) {
-        for covered in span.first..span.last + 1 { spans[covered] = span }
+        spec before = spans
+        for covered in span.first..span.last + 1 {
+          invariant every other: Int {
+            spans.get(other) == if span.first <= other < covered { span } else { before.get(other) }
+          }
+
+          spans[covered] = span
+        }
       }
     }
   }
@@ -183,10 +213,28 @@ fn lifted_groups(table: Table, groups: GroupIndex, axis: Axis, cells: Set<Cell>)
 }
 
 fn has_group(table: Table, cells: Set<Cell>, axis: Axis, span: Span) -> Bool {
-  match axis {
-    :columns => every column in span.first..=span.last { has_column(table, cells, column) }
-    :rows => every row in span.first..=span.last { has_row(table, cells, row) }
+  claim if 0 <= span.first and span.last < table.line_count(axis) {
+    result == fills(table, cells, :group(axis, span))
   }
+
+  for line in span.first..span.last + 1 {
+    invariant every cell: Cell {
+      if table.has_cell(cell)
+          and span.first <= (if axis == :columns { cell.column } else { cell.row }) < line {
+        cells.has(cell)
+      }
+    }
+
+    is_whole = if axis == :columns {
+      has_column(table, cells, line)
+    } else {
+      has_row(table, cells, line)
+    }
+
+    if not is_whole { return false }
+  }
+
+  true
 }
 
 fn has_column(table: Table, cells: Set<Cell>, column: Int) -> Bool {
@@ -208,7 +256,31 @@ fn has_every_row(table: Table, cells: Set<Cell>) -> Bool {
 }
 
 spec fn Table.has_labels_at(self, places: Set<Place>) -> Bool {
-  every place: Place { places.has(place) == @is_labeled(place) }
+  every place: Place { places.has(place) == @has_own_label(place) }
+}
+
+spec fn Table.has_own_label(self, place: Place) -> Bool {
+  place is not :group(_, _) and @is_labeled(place)
+}
+
+// The group of this line, if the table has cells in it and they're all among `cells`.
+spec fn filled_span(table: Table, cells: Set<Cell>, axis: Axis, line: Int) -> Span? {
+  if table.rows.size > 0
+      and table.columns.size > 0
+      and table.span_at(axis, line) is some(span)
+      and can_carry(table, cells, :group(axis, span)) {
+    span
+  } else {
+    none
+  }
+}
+
+spec fn first_cell(axis: Axis, span: Span) -> Cell {
+  if axis == :columns {
+    Cell { row: 0, column: span.first }
+  } else {
+    Cell { row: span.first, column: 0 }
+  }
 }
 
 spec fn is_chosen(table: Table, cells: Set<Cell>, place: Place) -> Bool {

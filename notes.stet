@@ -19,6 +19,8 @@ fn mark_notes(
   notes: [Note],
   styles: [Style],
 ) -> List<MarkedNote> {
+  proved require groups.describes(table)
+
   claim if can_mark_anything(table, styles) { succeeds == notes_fit(table, notes) }
   claim succeeds == (notes_fit(table, notes) and all_have_styles(table, notes, styles))
   claim if succeeds { are_marked(table, notes, result) }
@@ -34,6 +36,7 @@ fn mark_notes(
     every note in result { is_first_used(notes, note.text) }
   }
 
+  proof groups_are_tidy(table)
   lifted = in_reading_order(lift_notes(table, groups, notes))
   prove every note in lifted {
     has_hazard(table, note.places) == is_ever_after_number(table, notes, note.text)
@@ -62,6 +65,8 @@ fn mark_notes(
 }
 
 fn lift_notes(table: Table, groups: GroupIndex, notes: [Note]) -> List<LiftedNote> {
+  proved require groups.describes(table)
+
   claim succeeds == notes_fit(table, notes)
   claim if succeeds {
     every note in result { is_placed(table, notes, note.text, note.places) }
@@ -174,6 +179,8 @@ fn assign_markers(table: Table, notes: [LiftedNote], styles: [Style]) -> List<Ma
   proved require every note in notes {
     every place in note.places { table.has_place(place) }
   }
+
+  proved require table.has_sound_groups()
 
   claim succeeds == every note in notes {
     best_style(styles, has_hazard(table, note.places), table.has_free_symbol()) is not none

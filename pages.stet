@@ -94,6 +94,7 @@ fn cut_into_pages(
   proved require table.is_even()
     and have_different_markers(notes)
     and are_bounds(bounds, table.rows.size)
+    and groups.describes(table)
 
   claim hold_the_table(table, result) and waste_no_page(table, result)
   claim every page in result { lists_markers_once(page) }
@@ -169,6 +170,7 @@ fn add_marker(edit markers_at: Map<Place, List<Marker>>, marker: Marker, places:
 // Returns the page that has the rows from `start` up to `end`.
 fn NoteIndex.page(self, table: Table, groups: GroupIndex, start: Int, end: Int) -> Page {
   proved require table.is_even() and 0 <= start <= end <= table.rows.size
+  proved require groups.describes(table)
 
   claim result.first_row == start and result.rows.size == end - start
   claim is_cut_from(table, result)
@@ -187,8 +189,8 @@ fn NoteIndex.page(self, table: Table, groups: GroupIndex, start: Int, end: Int) 
   column_groups = @marked_groups(table, groups, :columns, 0, table.columns.size)
   row_groups = @marked_groups(table, groups, :rows, start, end)
   var markers = markers_in(title, headings, rows)
-  for group in column_groups { markers.extend(group.heading.markers) }
-  for group in row_groups { markers.extend(group.heading.markers) }
+  add_markers_of(edit markers, column_groups)
+  add_markers_of(edit markers, row_groups)
   footnotes = in_lookup_order(markers.keys()).map(marker => @footnote(marker))
   alignments = table.columns.map(column => column.align)
   Page {
@@ -214,8 +216,31 @@ fn NoteIndex.marked_groups(
   start: Int,
   end: Int,
 ) -> List<MarkedGroup> {
+  proved require groups.describes(table) and 0 <= start <= end <= table.line_count(axis)
+
+  claim are_cut_from(table, axis, result, start, end)
+  claim every group in result {
+    @is_marked(group.heading, :group(axis, group.in_table), group.heading.text)
+  }
+
+  proof groups_are_tidy(table)
   var shown = List<MarkedGroup>()
   for line in start..end {
+    invariant every done in shown {
+      done.is_cut_from(table, axis, start, end) and done.on_page.first < line - start
+    }
+
+    invariant every done in shown {
+      @is_marked(done.heading, :group(axis, done.in_table), done.heading.text)
+    }
+
+    invariant are_in_order(shown)
+    invariant every earlier in start..line {
+      if table.span_at(axis, earlier) is some(span) {
+        any done in shown { done.in_table == span }
+      }
+    }
+
     position = groups.find(axis, line) else continue
     group = table.groups(axis)[position]
     if line == max(group.first, start) {
@@ -272,6 +297,14 @@ fn markers_in(title: Marked, headings: [Marked], rows: [MarkedRow]) -> Set<Marke
   }
 
   markers
+}
+
+fn add_markers_of(edit markers: Set<Marker>, groups: [MarkedGroup]) {
+  claim every marker: Marker {
+    markers.has(marker) == ((old markers).has(marker) or any_group_has(groups, marker))
+  }
+
+  for group in groups { markers.extend(group.heading.markers) }
 }
 
 // Keeps each style together, as in 1, 2, a, b, *, so that a reader can find a marker in a list.

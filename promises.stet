@@ -18,8 +18,8 @@ spec fn covers_exactly(table: Table, notes: [Note], page: Page) -> Bool {
   }
 }
 
-// A note that's on all of a titled table, or all of a headed row or column, has no marker inside
-// it.
+// A note that's on all of a titled table, or all of a group or a headed row or column, has no
+// marker inside it.
 spec fn lifts_fully(table: Table, notes: [Note], page: Page) -> Bool {
   every footnote in page.footnotes {
     every wide: Place {
@@ -41,6 +41,65 @@ spec fn has_honest_headings(table: Table, notes: [Note], page: Page) -> Bool {
         table.is_labeled(wide) and is_attached_throughout(table, notes, footnote.text, wide)
       }
     }
+  }
+}
+
+// A reader who sees a marker on a group's heading can take it to be true of all of the group's
+// cells, on any page, and doesn't see it again on the group's columns, rows or cells.
+spec fn has_honest_groups(table: Table, notes: [Note], page: Page) -> Bool {
+  every axis: Axis {
+    every group in page.groups(axis) {
+      every footnote in page.footnotes {
+        if group.heading.markers.has(footnote.marker) {
+          is_attached_throughout(table, notes, footnote.text, :group(axis, group.in_table))
+            and every place: Place {
+              if place.is_inside(:group(axis, group.in_table)) {
+                not page.has_marker(place, footnote.marker)
+              }
+            }
+        }
+      }
+    }
+  }
+}
+
+spec fn shows_own_groups(table: Table, page: Page) -> Bool {
+  are_under_own_groups(table.column_groups, page.column_groups, 0, page.headings.size)
+    and are_under_own_groups(table.row_groups, page.row_groups, page.first_row, page.rows.size)
+}
+
+// Of a page that has `count` columns or rows from `start` on, each is under the group that the
+// caller put it in, and under no other. The page has no other groups, and lists none twice.
+spec fn are_under_own_groups(
+  groups: [Group],
+  shown: [MarkedGroup],
+  start: Int,
+  count: Int,
+) -> Bool {
+  (every group in groups {
+    every line in start..start + count {
+      if group.first <= line <= group.last {
+        any marked in shown { marked.stands_for(group) }
+      }
+    }
+  })
+    and (every marked in shown {
+      (any group in groups { marked.stands_for(group) })
+        and marked.on_page.first <= marked.on_page.last
+        and marked.on_page.first == max(marked.in_table.first - start, 0)
+        and marked.on_page.last == min(marked.in_table.last - start, count - 1)
+        and marked.is_continued == (marked.in_table.first < start)
+    })
+    and are_in_order(shown)
+}
+
+spec fn MarkedGroup.stands_for(self, group: Group) -> Bool {
+  @heading.text == group.heading and @in_table.first == group.first and @in_table.last == group.last
+}
+
+spec fn are_in_order(shown: [MarkedGroup]) -> Bool {
+  every j in 0..shown.size {
+    every i in 0..j { shown[i].on_page.last < shown[j].on_page.first }
   }
 }
 
@@ -96,7 +155,9 @@ spec fn explains_its_markers(page: Page) -> Bool {
     (any footnote in page.footnotes { footnote.marker == marker })
       == (page.title.markers.has(marker)
         or any_has(page.headings, marker)
-        or any_row_has(page.rows, marker))
+        or any_row_has(page.rows, marker)
+        or any_group_has(page.column_groups, marker)
+        or any_group_has(page.row_groups, marker))
   }
 }
 
@@ -275,6 +336,7 @@ spec fn waste_no_page(table: Table, pages: [Page]) -> Bool {
 
 spec fn is_well_formed(table: Table, notes: [Note], page_breaks: [Int]) -> Bool {
   table.is_even()
+    and table.has_sound_groups()
     and notes_fit(table, notes)
     and every row in page_breaks { 0 <= row <= table.rows.size }
 }
@@ -290,6 +352,8 @@ spec fn is_cut_from(table: Table, page: Page) -> Bool {
     and page.headings.size == table.columns.size
     and page.alignments == table.columns.map(column => column.align)
     and (every row in page.rows { row.cells.size == table.columns.size })
+    and are_cut_from(table, :columns, page.column_groups, 0, table.columns.size)
+    and are_cut_from(table, :rows, page.row_groups, page.first_row, page.first_row + page.rows.size)
     and every place: Place {
       if page.at(place) is some(marked) { marked.text == table.text_at(place) }
     }
@@ -321,6 +385,9 @@ spec fn Page.applies(self, marker: Marker, cell: Cell) -> Bool {
     or @has_marker(:column(cell.column), marker)
     or @has_marker(:row(cell.row), marker)
     or @has_marker(:cell(cell), marker)
+    or any place: Place {
+      place is :group(_, _) and Place.cell(cell).is_inside(place) and @has_marker(place, marker)
+    }
 }
 
 spec fn Page.has_note(self, place: Place, text: Str) -> Bool {
@@ -338,6 +405,7 @@ spec fn Page.shows(self, place: Place) -> Bool { @at(place) is not none }
 spec fn Page.at(self, place: Place) -> Marked? {
   match place {
     :title => @title
+    :group(axis, span) => heading_of(@groups(axis), span)
     :column(column) if 0 <= column < @headings.size => @headings[column]
     :row(row) if 0 <= row - @first_row < @rows.size => @rows[row - @first_row].heading
     :cell(cell)
@@ -346,6 +414,22 @@ spec fn Page.at(self, place: Place) -> Marked? {
           @rows[cell.row - @first_row].cells[cell.column]
     else => none
   }
+}
+
+spec fn Page.groups(self, axis: Axis) -> [MarkedGroup] {
+  if axis == :columns { @column_groups } else { @row_groups }
+}
+
+spec fn heading_of(groups: [MarkedGroup], span: Span) -> Marked? {
+  if groups.first_where(group => group.in_table == span) is some(group) {
+    group.heading
+  } else {
+    none
+  }
+}
+
+spec fn any_group_has(groups: [MarkedGroup], marker: Marker) -> Bool {
+  any group in groups { group.heading.markers.has(marker) }
 }
 
 spec fn any_has(all: [Marked], marker: Marker) -> Bool {

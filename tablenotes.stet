@@ -8,7 +8,13 @@ import markup
 import unicode
 
 part tables, groups, notes, refusals, lifting, exponents, free_symbols, markers, pages
-part plain_text, html_output, promises, proofs/pages, proofs/reading_order, proofs/markers
+part plain_text
+part html_output
+part promises
+part proofs/groups
+part proofs/pages
+part proofs/reading_order
+part proofs/markers
 
 // Marks the table with its notes, and returns its pages, of which there's at least one.
 //
@@ -64,6 +70,14 @@ pub fn annotate(
     every page in result { lists_markers_once(page) }
   }
 
+  claim if succeeds {
+    every page in result { shows_own_groups(table, page) }
+  }
+
+  claim if succeeds {
+    every page in result { has_honest_groups(table, notes, page) }
+  }
+
   claim if succeeds { keep_their_markers(result) }
   claim if succeeds { are_in_reading_order(table, result) }
   claim if succeeds {
@@ -99,6 +113,12 @@ pub fn annotate(
   prove every page in pages { has_honest_headings(table, notes, page) } by {
     shown_headings_are_honest(table, notes, marked, page)
   }
+
+  prove every page in pages { has_honest_groups(table, notes, page) } by {
+    shown_groups_are_honest(table, notes, page)
+  }
+
+  prove every page in pages { shows_own_groups(table, page) } by { cut_groups_are_own(table, page) }
 
   prove every page in pages { leaves_out_no_marker(page) } by {
     marked_headings_are_drawn(table, notes, page)

@@ -109,12 +109,56 @@ proof fn hazards_agree(table: Table, notes: [Note], text: Str, places: Set<Place
   claim has_hazard(table, places) == is_ever_after_number(table, notes, text)
 }
 
+proof fn shown_places_cover(
+  table: Table,
+  page: Page,
+  marker: Marker,
+  places: Set<Place>,
+  cell: Cell,
+) {
+  require is_cut_from(table, page) and table.has_sound_groups()
+  require every place in places { table.has_place(place) }
+  require every place: Place {
+    page.has_marker(place, marker) == (page.shows(place) and places.has(place))
+  }
+
+  claim if table.has_cell(cell) and page.first_row <= cell.row < page.first_row + page.rows.size {
+    page.applies(marker, cell) == covers(places, cell)
+  }
+
+  groups_are_tidy(table)
+}
+
 proof fn shown_notes_cover(table: Table, notes: [Note], marked: [MarkedNote], page: Page) {
   require are_marked(table, notes, marked)
     and shows_notes(page, marked)
     and explains_its_markers(page)
     and is_cut_from(table, page)
+    and table.has_sound_groups()
   claim covers_exactly(table, notes, page)
+
+  prove every note in marked {
+    every cell: Cell {
+      if table.has_cell(cell) and page.first_row <= cell.row < page.first_row + page.rows.size {
+        page.applies(note.marker, cell) == is_attached(notes, note.text, cell)
+      }
+    }
+  } by {
+    prove is_placed(table, notes, note.text, note.places)
+    prove every place: Place {
+      page.has_marker(place, note.marker) == (page.shows(place) and note.places.has(place))
+    }
+
+    shown_places_cover(table, page, note.marker, note.places, cell)
+  }
+
+  prove every marker: Marker {
+    every cell: Cell {
+      if page.applies(marker, cell) {
+        any footnote in page.footnotes { footnote.marker == marker }
+      }
+    }
+  }
 }
 
 proof fn shown_notes_are_lifted(table: Table, notes: [Note], marked: [MarkedNote], page: Page) {

@@ -15,9 +15,10 @@ proof fn rows_have_pages(pages: [Page], last: Int, row: Int) {
 }
 
 proof fn place_is_shown(table: Table, pages: [Page], place: Place) {
-  require hold_the_table(table, pages) and table.has_place(place)
+  require hold_the_table(table, pages) and table.has_place(place) and table.has_sound_groups()
   claim any page in pages { page.shows(place) }
 
+  groups_are_tidy(table)
   match place {
     :title | :group(:columns, _) | :column(_) => prove pages[0].shows(place)
     :group(:rows, span) => rows_have_pages(pages, pages.size - 1, span.first)
@@ -35,6 +36,7 @@ proof fn shown_notes_are_in_order(
   require are_marked(table, notes, marked)
     and follow_reading_order(table, marked)
     and hold_the_table(table, pages)
+    and table.has_sound_groups()
   require every page in pages { shows_notes(page, marked) }
   claim are_in_reading_order(table, pages)
 
