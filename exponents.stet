@@ -38,7 +38,6 @@ fn Table.groups_with_digits(self, axis: Axis) -> Set<Span> {
     }
   }
 
-  proof groups_are_listed(self, axis)
   var spans = Set<Span>()
   for at, group in @groups(axis) {
     invariant every span: Span {

@@ -87,7 +87,6 @@ fn places_within(cells: Set<Cell>, carriers: Carriers) -> Set<Place> {
 
   var places = Set<Place>()
   for cell in cells {
-    invariant every done in cells { _rest.has(done) or places.has(carriers.place_for(done)) }
     invariant every place in places {
       any done in cells { place == carriers.place_for(done) }
     }

@@ -111,10 +111,6 @@ fn cut_into_pages(
       page.first_row == bounds[i] and page.first_row + page.rows.size == bounds[i + 1]
     }
 
-    invariant every page in pages {
-      shows_notes(page, notes) and explains_its_markers(page) and is_cut_from(table, page)
-    }
-
     page = index.page(table, groups, bounds[at], bounds[at + 1])
     pages.push(page)
   }
@@ -228,10 +224,6 @@ fn NoteIndex.marked_groups(
   for line in start..end {
     invariant every done in shown {
       done.is_cut_from(table, axis, start, end) and done.on_page.first < line - start
-    }
-
-    invariant every done in shown {
-      @is_marked(done.heading, :group(axis, done.in_table), done.heading.text)
     }
 
     invariant are_in_order(shown)

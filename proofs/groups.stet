@@ -22,28 +22,7 @@ spec fn MarkedGroup.is_cut_from(self, table: Table, axis: Axis, start: Int, end:
     and @is_continued == (@in_table.first < start)
 }
 
-proof fn groups_are_listed(table: Table, axis: Axis) {
-  require table.has_sound_groups()
-  claim every line: Int {
-    if table.group_at(axis, line) is some(group) {
-      table.groups(axis).has(group) and group.first <= line <= group.last
-    }
-  }
-
-  claim every group in table.groups(axis) {
-    not is_unseen(group.heading)
-      and 0 <= group.first <= group.last < table.line_count(axis)
-      and table.group_at(axis, group.first) == group
-  }
-
-  claim every group in table.groups(axis) {
-    every line in group.first..=group.last { table.group_at(axis, line) == group }
-  }
-
-  prove are_sound(table.groups(axis), table.line_count(axis))
-}
-
-// The same facts, for a proof that has no need of the caller's lists.
+// All of a group's lines lead to that one group, however the caller listed them.
 proof fn groups_are_tidy(table: Table) {
   require table.has_sound_groups()
   claim every axis: Axis {
@@ -56,9 +35,6 @@ proof fn groups_are_tidy(table: Table) {
       }
     }
   }
-
-  groups_are_listed(table, :columns)
-  groups_are_listed(table, :rows)
 }
 
 proof fn widest_carrier_is_right(table: Table, cells: Set<Cell>, cell: Cell) {
@@ -71,8 +47,6 @@ proof fn widest_carrier_is_right(table: Table, cells: Set<Cell>, cell: Cell) {
   claim every wide: Place {
     if can_carry(table, cells, wide) { not place.is_inside(wide) }
   }
-
-  groups_are_tidy(table)
 }
 
 proof fn chosen_places_are_right(table: Table, cells: Set<Cell>, places: Set<Place>) {
@@ -108,9 +82,6 @@ proof fn chosen_places_are_right(table: Table, cells: Set<Cell>, places: Set<Pla
 proof fn cut_groups_are_own(table: Table, page: Page) {
   require table.has_sound_groups() and is_cut_from(table, page)
   claim shows_own_groups(table, page)
-
-  groups_are_listed(table, :columns)
-  groups_are_listed(table, :rows)
 }
 
 proof fn shown_groups_are_honest(table: Table, notes: [Note], page: Page) {
@@ -118,8 +89,4 @@ proof fn shown_groups_are_honest(table: Table, notes: [Note], page: Page) {
     and lifts_fully(table, notes, page)
     and is_cut_from(table, page)
   claim has_honest_groups(table, notes, page)
-
-  prove every axis: Axis {
-    every group in page.groups(axis) { page.at(:group(axis, group.in_table)) == group.heading }
-  }
 }

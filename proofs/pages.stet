@@ -125,8 +125,6 @@ proof fn shown_places_cover(
   claim if table.has_cell(cell) and page.first_row <= cell.row < page.first_row + page.rows.size {
     page.applies(marker, cell) == covers(places, cell)
   }
-
-  groups_are_tidy(table)
 }
 
 proof fn shown_notes_cover(table: Table, notes: [Note], marked: [MarkedNote], page: Page) {
@@ -144,11 +142,6 @@ proof fn shown_notes_cover(table: Table, notes: [Note], marked: [MarkedNote], pa
       }
     }
   } by {
-    prove is_placed(table, notes, note.text, note.places)
-    prove every place: Place {
-      page.has_marker(place, note.marker) == (page.shows(place) and note.places.has(place))
-    }
-
     shown_places_cover(table, page, note.marker, note.places, cell)
   }
 

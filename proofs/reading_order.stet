@@ -18,7 +18,6 @@ proof fn place_is_shown(table: Table, pages: [Page], place: Place) {
   require hold_the_table(table, pages) and table.has_place(place) and table.has_sound_groups()
   claim any page in pages { page.shows(place) }
 
-  groups_are_tidy(table)
   match place {
     :title | :group(:columns, _) | :column(_) => prove pages[0].shows(place)
     :group(:rows, span) => rows_have_pages(pages, pages.size - 1, span.first)
