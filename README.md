@@ -1,5 +1,5 @@
 # tablenotes
-A Stet package that puts footnote markers on a table. You say which cells each note applies to. It moves a note that covers a whole row, column or table onto that heading or the title, hands out markers in reading order, and gives each page the notes that it needs, as data, text or HTML.
+A Stet package that puts footnote markers on a table. You say which cells each note applies to. It moves a note that covers a whole row, column, group or table onto that heading or the title, hands out markers in reading order, and gives each page the notes that it needs, as data, text or HTML.
 
 ## Getting started
 In your project, run `stet add PATH/TO/THIS/FOLDER reports/tablenotes`. The package builds HTML, so write `may use Html` under its new entry in your package.stet, indented by two spaces. It needs no other grant.
@@ -43,54 +43,108 @@ Team    120[a]  phone
 ```
 "Billed yearly" gets a letter, because 120² would look like a square. For a longer example, build the demo with `stet build demo/main.stet -o tmp/demo`, and run `tmp/demo`, or `tmp/demo --html` for a web page with a style sheet.
 
+## Groups
+Neighbouring columns or rows can share a heading. A group runs from its `first` column or row to its `last`, including both.
+
+```stet
+import reports/tablenotes { Column, Group, Note, Row, Table }
+
+fn main() {
+  jobless = Table {
+    title: "Jobless",
+    corner: "Country",
+    columns: ["Men", "Women", "Men", "Women"].map(heading => Column { heading, align: :right }),
+    rows: [
+      Row { heading: "Denmark", cells: ["5.1", "5.3", "4.9", "5.0"] },
+      Row { heading: "Norway", cells: ["4.2", "3.8", "4.1", "3.7"] },
+      Row { heading: "All", cells: ["5.4", "5.0", "5.2", "4.8"] },
+    ],
+    column_groups: [
+      Group { heading: "2024", first: 0, last: 1 },
+      Group { heading: "2025", first: 2, last: 3 },
+    ],
+    row_groups: [Group { heading: "Nordic", first: 0, last: 1 }],
+  }
+
+  notes = [
+    Note { text: "Ages 15 to 74.", cells: jobless.row_group_cells(0) },
+    Note { text: "Provisional.", cells: jobless.column_group_cells(1) },
+  ]
+
+  for page in tablenotes.annotate(jobless, notes) { Console.print(page.to_text()) }
+}
+```
+```text
+Jobless
+           2024        2025[a]
+           ----------  ----------
+Country    Men  Women  Men  Women
+---------  ---  -----  ---  -----
+Nordic[1]
+  Denmark  5.1    5.3  4.9    5.0
+  Norway   4.2    3.8  4.1    3.7
+
+All        5.4    5.0  5.2    4.8
+
+[1]  Ages 15 to 74.
+[a]  Provisional.
+```
+- **Groups don't nest.** List them in any order. A column or a row is in one group or in none.
+- **For a layout of your own,** use `page.column_groups` and `page.row_groups`. Each group has its marked `heading`, the page's columns or rows that it covers (`on_page`), those that it covers in the whole table (`in_table`), and whether it started on an earlier page (`is_continued`).
+- **In HTML,** a page that has groups has `border="1"`, so that a reader can see them with no style sheet. The demo's style sheet replaces those borders.
+
 ## The calls
 | Call | What it does |
 |-|-|
 | `annotate(table, notes, page_breaks, styles)` | Returns the pages. The last two arguments are optional. |
 | `table.row_cells(row)`, `column_cells(column)`, `all_cells()` | List cells for a note. |
+| `table.row_group_cells(position)`, `column_group_cells(position)` | List the cells of the group at that position in `row_groups` or `column_groups`. |
 | `page.to_text()`, `page.to_html()` | Draw the page's table and its notes. |
 | `page.notes_text()`, `page.notes_html()` | Draw the notes alone. |
 | `marked.to_text()`, `marked.to_html()` | Draw one title, heading or cell with its markers, for a layout of your own. They're in `page.title`, `page.headings` and `page.rows`, and the notes are in `page.footnotes`. |
+| `group.to_text()`, `group.to_html()` | Draw the heading of one of a page's groups, with its markers and any " (continued)". |
 
-- **Rows and columns** count from 0, without the headings. A page break is the row that starts a new page.
+- **Rows and columns** count from 0, without their own or their groups' headings. A page break is the row that starts a new page.
 - **Styles** are `:numbers` (1, 2), `:letters` (a to z, then aa) and `:symbols` (`* † ‡ § ‖ ¶`, then doubled). List those that you allow, best first. The default is `[:numbers, :letters]`. A note takes the first one that's safe everywhere that it's marked.
 - **Text counts as a number** if it has a digit anywhere, in any script, as "180 km/h", "2024 GDP" and "5 users" do. Text with no digit, such as "XII", "十二" or "Area (km)", can still take a numeric marker. If that would mislead, leave `:numbers` out of the styles.
-- **A symbol that's in the table's own text** is never a marker, alone or repeated, so a table with "0.05*" starts at †. That text is the title, the corner, the headings and the cells, on any page, but not the notes. If it has all six, symbols aren't safe for any note. Numbers and letters are never skipped, so your own "[1]" or "x¹" can still look like a marker.
+- **A symbol that's in the table's own text** is never a marker, alone or repeated, so a table with "0.05*" starts at †. That text is the title, the corner, the headings (groups' too) and the cells, on any page, but not the notes. If it has all six, symbols aren't safe for any note. Numbers and letters are never skipped, so your own "[1]" or "x¹" can still look like a marker.
 - **Notes with the same text** are one note, so you can attach a caveat one value at a time. Whitespace at the ends is ignored, and each run of it inside counts as one space, including tabs, line breaks and no-break spaces. The first of them in your list that's on any cell gives the footnote its text, just as you wrote it, and its turn among notes that start at the same place. Any other difference, such as capitals, invisible characters or how an accent is encoded, makes two notes.
 - **Right-to-left text** needs its HTML inside an element with `dir="rtl"`, or a marker may be shown beside a number that starts its cell.
-- **`annotate` fails** with a `Refusal` if a row has the wrong number of cells, a note is blank, or a cell or a page break is outside the table. It also fails if a note has no style that it can use, as when numbers are the only style and its marker would follow a number, or symbols are the only style and the table has all six.
+- **`annotate` fails** with a `Refusal` if a row has the wrong number of cells, a note is blank, or a cell or a page break is outside the table. It fails if a group has a blank heading, covers nothing, reaches outside the table or overlaps another of its kind. It also fails if a note has no style that it can use, as when numbers are the only style and its marker would follow a number, or symbols are the only style and the table has all six.
 
 NOTES.md has the finer rules, such as what counts as a digit.
 
 ## What's proved
 These hold for the pages that `annotate` returns, whatever it's given. promises.stet has their exact terms.
 - A note's markers cover exactly the cells that it was attached to, however it was spaced. One on the title or a column's heading is true of all the cells under it, on every page.
-- For each of its cells, a note is marked on the title, the column's heading, the row's heading or the cell: the first of those that's accurate. A blank title or heading is passed over.
+- A marker on a group's heading is true of every cell in that group, on every page, and isn't repeated on the group's own columns, rows or cells.
+- On every page, each row and column is under its own group's heading, and under no other. The page has no other groups, and marks as continued just those that started before it.
+- For each of its cells, a note is marked on the title, the column's group, the column's heading, the row's group, the row's heading or the cell: the first of those that's accurate. A blank title or heading is passed over.
 - Every marker on a page is explained on that page, once, and the page explains no others. No marker is at one place twice.
 - Every footnote is one of your notes, in the exact text of the first that has its words and is on any cell.
 - A note has the same marker on every page, and no other note has it. No two footnotes differ only in their spacing.
 - Each style's markers first appear in reading order. None is skipped, except for the symbols that are in the table's own text.
 - No numeric marker is on text that has a digit, or in a blank cell whose nearest text on the left has one. "Digit" and "blank" mean what NOTES.md says, and exponents.stet and tables.stet have the exact terms.
-- No marker is spelled with a symbol that's in the title, the corner, a heading or a cell.
+- No marker is spelled with a symbol that's in the title, the corner, a heading (a group's too) or a cell.
 - A note takes the first of your styles that's safe everywhere that it's marked.
 - The pages have every row once, in order, with its text and alignment unchanged. They break just where you asked, and none is empty unless the table is.
 - It refuses the input that's listed above, and no other. So if you allow letters, or allow symbols and the table lacks one of them, it only refuses malformed input.
 
 These are proved too:
 - No two markers are spelled alike. None is empty or has a comma, and only numeric ones have the digits 0 to 9.
-- `row_cells`, `column_cells` and `all_cells` list just the cells of that row, column or table, once each.
+- `row_cells`, `column_cells` and `all_cells` list just the cells of that row, column or table, once each. `row_group_cells` and `column_group_cells` list just the table's cells that are in that group.
 - The checks that leave a blank title or blank headings out of a drawing never leave out one that has a marker.
 
 ## Where the proofs stop
 - **They end at the pages as data.** Drawing them is only tested, and a `Page` that you've edited isn't covered.
 - **They trust Stet's Unicode tables** to say which characters are digits, spaces or invisible.
-- **They cover the calls that return.** Indexes and arithmetic that aren't proved safe are checked at run time, and so is that each note has a place and each marker has a note. Drawing a `Page` that you've edited panics if a heading is left without its cells or its alignment.
+- **They cover the calls that return.** Indexes and arithmetic that aren't proved safe are checked at run time, and so is that each note has a place and each marker has a note. Drawing a `Page` that you've edited panics if a heading is left without its cells or its alignment, or a group without its columns or rows.
 
 ## What's only tested
-- The text and the HTML. Random pages, and a small table with every mix of blank headings, are drawn both ways and read back, and each text, marker and footnote has to be in its place. Examples check the layout, and generated text checks the escaping, the spacing and the control characters.
+- The text and the HTML. Random pages, and a small table with every mix of blank headings, are drawn both ways and read back, and each text, marker and footnote has to be in its place. Random pages with groups are read back too, and each cell has to be seen under just its own groups. Examples check the layout, and generated text checks the escaping, the spacing and the control characters.
 - That notes which start at the same place keep your order, and that markers and footnotes are listed as numbers, then letters, then symbols.
 - Which `Refusal` you get, what it names, and its words.
-- That `all_cells` goes row by row.
-- That the work of marking grows in step with the table and its notes, and the memory for `to_text` with the text that it returns.
+- That `all_cells` goes row by row, that a group's cells are listed in order and once each, and that a note on a group that isn't there is refused.
+- That the work of marking grows in step with the table and its notes, even with a group for every two rows, and the memory for `to_text` with the text that it returns.
 
-A table of a million cells and 100,000 notes is marked, and drawn both ways, in about half a second.
+A table of a million cells and 100,000 notes is marked, and drawn both ways, in about half a second. So is one with 50,000 groups that each have a note.

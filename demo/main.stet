@@ -1,7 +1,7 @@
 // Prints a harvest report on two pages, as text or, with --html, as a web page. The figures are
 // made up.
 import markup
-import tablenotes { Cell, Column, Note, Page, Row, Table }
+import tablenotes { Cell, Column, Group, Note, Page, Row, Table }
 
 fn harvest_report() -> List<Page> {
   harvest = Table {
@@ -14,9 +14,15 @@ fn harvest_report() -> List<Page> {
     ],
     rows: [
       Row { heading: "North", cells: ["1,204", "1,310", "good"] },
-      Row { heading: "Coast", cells: ["877", "640", "poor"] },
       Row { heading: "Uplands", cells: ["95", "102", "fair"] },
+      Row { heading: "Coast", cells: ["877", "640", "poor"] },
       Row { heading: "Delta", cells: ["2,450", "1,985", "fair"] },
+      Row { heading: "Total", cells: ["4,626", "4,037", "fair"] },
+    ],
+    column_groups: [Group { heading: "Yield", first: 0, last: 1 }],
+    row_groups: [
+      Group { heading: "Inland", first: 0, last: 1 },
+      Group { heading: "Lowlands", first: 2, last: 3 },
     ],
   }
 
@@ -24,14 +30,16 @@ fn harvest_report() -> List<Page> {
   notes = [
     Note {
       text: "After flooding.",
-      cells: [Cell { row: 1, column: 1 }, Cell { row: 3, column: 1 }],
+      cells: [Cell { row: 2, column: 1 }, Cell { row: 3, column: 1 }],
     },
     Note { text: "Provisional.", cells: harvest.column_cells(1) },
-    Note { text: "From a sample of farms.", cells: harvest.row_cells(2) },
+    Note { text: "In thousands of tonnes.", cells: harvest.column_group_cells(0) },
+    Note { text: "From a sample of farms.", cells: harvest.row_cells(1) },
+    Note { text: "Includes rice.", cells: harvest.row_group_cells(1) },
     Note { text: "Excludes grain grown for seed.", cells: harvest.all_cells() },
   ]
 
-  tablenotes.annotate(harvest, notes, page_breaks: [2], styles: [:numbers, :letters])
+  tablenotes.annotate(harvest, notes, page_breaks: [3], styles: [:numbers, :letters])
 }
 
 fn web_page(pages: [Page]) -> Html {
@@ -41,10 +49,12 @@ fn web_page(pages: [Page]) -> Html {
     <title>Grain harvest</title>
     <style>
       .tablenotes \{ margin: 2em; font-family: sans-serif; break-inside: avoid }
-      .tablenotes table \{ border-collapse: collapse; border-bottom: 1px solid }
+      .tablenotes table \{ border-collapse: collapse; border: none; border-bottom: 1px solid }
       .tablenotes caption \{ text-align: left; font-weight: bold; padding-bottom: 0.5em }
       .tablenotes thead \{ border-bottom: 1px solid }
-      .tablenotes th, .tablenotes td \{ padding: 0.25em 2em 0.25em 0; vertical-align: baseline }
+      .tablenotes th, .tablenotes td \{ padding: 0.25em 2em 0.25em 0; vertical-align: baseline; border: none }
+      .tablenotes [scope=colgroup] \{ border-bottom: 1px solid }
+      .tablenotes tbody:has([scope=rowgroup]) [scope=row] \{ padding-left: 1em; font-weight: normal }
       .tablenotes [align=right] sup \{ display: inline-block; width: 0 }
       .tablenotes-notes p \{ margin: 0.3em 0; font-size: 0.85em }
     </style>
