@@ -76,12 +76,10 @@ fn GroupIndex.of(table: Table) -> GroupIndex {
   claim succeeds == table.has_sound_groups()
   claim if succeeds { result.describes(table) }
 
-  index = GroupIndex {
+  GroupIndex {
     columns: index_groups(:columns, table.column_groups, table.columns.size),
     rows: index_groups(:rows, table.row_groups, table.rows.size),
   }
-
-  index
 }
 
 // Returns the position of this line's group, if it has one.

@@ -8,13 +8,8 @@ import markup
 import unicode
 
 part tables, groups, notes, refusals, lifting, exponents, free_symbols, markers, pages
-part plain_text
-part html_output
-part promises
-part proofs/groups
-part proofs/pages
-part proofs/reading_order
-part proofs/markers
+part plain_text, html_output, promises
+part proofs/groups, proofs/pages, proofs/reading_order, proofs/markers
 
 // Marks the table with its notes, and returns its pages, of which there's at least one.
 //
