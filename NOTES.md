@@ -1,7 +1,8 @@
 # Notes
 
 ## Open questions
-None.
+- Should two different notes be allowed the same letter? The ticket doesn't say. For now the table is refused, even if they're on different pages, since nothing else keeps both rule 4 and rule 13.
+- Should a note on no cells be refused for a letter that isn't a to z? The ticket says both that such a letter is refused and that such a note's letter is left out. For now it's refused, as a blank note on no cells is.
 
 ## What must always hold
 1. A note's markers cover exactly the cells that I attached it to, however I spaced it.
@@ -9,29 +10,35 @@ None.
 3. Every marker on a page is explained on that page, and the page explains no others.
 4. A note keeps the same marker on every page, and no other note has it.
 5. A numeric marker never follows text that has a digit in it.
-6. Markers are handed out in reading order.
+6. Notes that have no letter of their own are handed their markers in reading order.
 7. Every row of my table comes out once, in order, with its text unchanged.
 8. No marker uses a symbol that's in my table's own text.
 9. No two footnotes differ only in the whitespace around and between their words.
 10. On every page, each row and column is shown under its own group's heading, and under no other.
 11. A marker on a group's heading is true of every cell in that group, and isn't repeated inside it.
 12. I supply a table with no groups without mentioning them, and it comes out with no trace of them.
+13. A note that I gave a letter is marked with that letter, on every page that it's on.
+14. Giving a note a letter never changes where any note is marked.
+15. I supply notes with no letters without mentioning letters, and a table that has only those comes out with no trace of them.
 
 ## Other rules
 - A digit is any character that Unicode classes as a number, so "½", "²" and the single character "Ⅻ" are digits too.
 - A blank cell counts as a number if the nearest text to its left does.
 - Text is blank if it has only spaces and invisible characters. Other control characters are drawn, so they aren't blank.
 - A column or a group is whole only across the whole table, so its heading reads the same on every page. A note on just one page's part of it stays on its rows or cells.
-- A note that has no safe style is refused. It's never given a style that wasn't offered, or moved to a narrower place.
+- A note that has no letter of its own and no safe style is refused. It's never given a style that wasn't offered, or moved to a narrower place.
+- A note's own letter is exactly one of a to z, so an empty text, "aa" and " p" are refused. It's used whatever the styles are, even if there are none.
+- A note that's listed several times needs its letter just once, and is refused if it has two different ones.
 - For each of its cells, a note is marked at the first accurate place of these: the title, the column's group, the column, the row's group, the row, the cell. A blank title or heading never carries a marker, and is passed over.
 - A group of one can carry a marker, as can one whose columns or rows have blank headings.
 - Inside a group are its cells and the headings of its own columns or rows. A note may be on both a group and a heading that crosses it.
 - Groups with the same heading stay separate groups.
 - Reading order is the title, the groups of columns from the left, the columns' headings, and then each row from its heading, with a group's heading just before its first row. Notes that start at the same place keep the caller's order.
 - Only the symbol itself keeps it from being a marker. A character that looks like it, such as "∗" (U+2217) or "||", doesn't.
-- Each style has its own count. Markers and footnotes are listed as numbers, then letters, then symbols.
+- Each style has its own count. The count of letters starts at a, and passes over each note's own letter, wherever in the table that note is. It doesn't pass over "aa" because of a.
+- Markers and footnotes are listed as numbers, then letters, then symbols. A note's own letter is listed among the others, in their usual order.
 - Whitespace is what Unicode says it is, which leaves out a zero-width space. It still separates words, so "not able" and "notable" are two notes.
-- A note on no cells is left out, and takes no marker.
+- A note on no cells is left out, and takes no marker. Its letter stays free, and isn't given to another listing of the same note.
 - Pages break only between rows, so every page has all the columns and their groups. It has just the groups of rows that have a row on it.
 - A page that starts partway through a group repeats its heading and markers, and is drawn with " (continued)" after them.
 - Page breaks may be in any order. One that's repeated, or at either end of the table, makes no empty page. A table with no rows has one page.
