@@ -3,10 +3,11 @@
 part of tablenotes
 
 // The cells may be in any order, and may repeat. Notes whose texts differ only in spacing are one
-// note, and the first of them that's on any cell gives it its text.
-pub data Note { text: Text, cells: List<Cell> }
+// note, and the first of them that's on any cell gives it its text. `letter` is one of "a" to "z",
+// and is the note's marker whatever the styles are.
+pub data Note { text: Text, cells: List<Cell>, letter: Text? = none }
 
-data MergedNote { text: Text, cells: Set<Cell> }
+data MergedNote { text: Text, cells: Set<Cell>, letter: Letter? = none }
 
 data LiftedNote { text: Text, places: Set<Place> }
 
@@ -116,11 +117,19 @@ fn merge_twins(table: Table, notes: [Note]) -> Map<List<Char>, MergedNote> {
       fail Refusal.cell_outside_table(index, cell)
     }
 
+    given = note.read_letter()
     if note.cells.is_empty() { continue }
 
     edit twins =
       merged.get_or_insert(single_spaced(note.text), MergedNote { text: note.text, cells: Set() })
     twins.cells.extend(note.cells)
+    if given is some(letter) {
+      if twins.letter is some(earlier) and earlier != letter {
+        fail Refusal.two_letters(twins.text, spell_in_letters(earlier), spell_in_letters(letter))
+      }
+
+      twins.letter = letter
+    }
   }
 
   merged

@@ -9,6 +9,10 @@ pub type Refusal =
   | break_outside_table(Int)
   | blank_note(Int)
   | cell_outside_table(Int, Cell)
+  // This note's letter isn't one of a to z.
+  | bad_letter(Text, Text)
+  // This note is listed with both of these letters.
+  | two_letters(Text, Text, Text)
   | no_styles
   // Numbers are the only style, and this note has to be marked at a place that follows a number.
   | would_be_exponent(Text, Place)
@@ -27,6 +31,9 @@ pub Refusal is Shown {
       :break_outside_table(row) => "the page break at row {row} is outside the table"
       :blank_note(note) => "note {note} has no text"
       :cell_outside_table(note, cell) => "note {note} is on {Place.cell(cell)}, outside the table"
+      :bad_letter(note, letter) => "the note \"{note}\" has the letter \"{letter}\", which isn't one of the small letters a to z"
+      :two_letters(note, first, second) =>
+        "the note \"{note}\" has two letters, \"{first}\" and \"{second}\""
       :no_styles => "no marker style is available"
       :would_be_exponent(note, place) => "the note \"{note}\" needs letters or symbols, since a numeric marker on {place} could be read as an exponent"
       :no_free_symbol(note, none) => "the note \"{note}\" needs numbers or letters, since every symbol is already in the table's own text"

@@ -7,8 +7,8 @@ pub module
 import markup
 import unicode
 
-part tables, groups, notes, refusals, lifting, exponents, free_symbols, markers, pages
-part plain_text, html_output, promises
+part tables, groups, notes, refusals, lifting, exponents, free_symbols, own_letters, markers
+part pages, plain_text, html_output, promises
 part proofs/groups, proofs/pages, proofs/reading_order, proofs/markers
 
 // Marks the table with its notes, and returns its pages, of which there's at least one.
