@@ -9,7 +9,7 @@ pub data Note { text: Text, cells: List<Cell>, letter: Text? = none }
 
 data MergedNote { text: Text, cells: Set<Cell>, letter: Letter? = none }
 
-data LiftedNote { text: Text, places: Set<Place> }
+data LiftedNote { text: Text, places: Set<Place>, letter: Letter? }
 
 data MarkedNote { text: Text, places: Set<Place>, marker: Marker }
 
@@ -93,7 +93,7 @@ fn lift_notes(table: Table, groups: GroupIndex, notes: [Note]) -> List<LiftedNot
 
     // The proof is found without this step, but takes most of a minute.
     proof chosen_places_belong(table, notes, note.text, note.cells, places)
-    lifted.push(LiftedNote { text: note.text, places })
+    lifted.push(LiftedNote { text: note.text, places, letter: note.letter })
   }
 
   lifted
@@ -183,7 +183,8 @@ fn first_position(places: Set<Place>) -> (Int, Int) {
   places.map(place => place.reading_position()).min() else panic("a note has at least one place")
 }
 
-// Each style has its own count, so the only gaps are the symbols that aren't free.
+// Each style has its own count, so the only gaps are the letters and symbols that aren't free. A
+// note's own letter is no part of any count.
 fn assign_markers(table: Table, notes: [LiftedNote], styles: [Style]) -> List<MarkedNote> {
   proved require every note in notes {
     every place in note.places { table.has_place(place) }
@@ -216,6 +217,7 @@ fn assign_markers(table: Table, notes: [LiftedNote], styles: [Style]) -> List<Ma
   claim if succeeds { have_different_markers(result) }
   claim if succeeds { count_up(table, result) }
 
+  owners = letter_owners(notes)
   numbers = NumberIndex.of(table)
   free_symbols = if styles.has(:symbols) { table.free_symbols() } else { Set<Int>() }
   var marked = List<MarkedNote>(), ordinals = Map<Style, Size>()
@@ -232,15 +234,22 @@ fn assign_markers(table: Table, notes: [LiftedNote], styles: [Style]) -> List<Ma
       }
     }
 
-    style = choose_style(numbers, not free_symbols.is_empty(), note, styles)
-    latest = ordinals.get(style) else 0
-    ordinal = if style == :symbols { next_free_symbol(free_symbols, latest) } else { latest + 1 }
-    ordinals[style] = ordinal
-    marked.push(MarkedNote {
-      text: note.text,
-      places: note.places,
-      marker: Marker { style, ordinal },
-    })
+    marker = if note.letter is some(letter) {
+      Marker { style: :letters, ordinal: letter }
+    } else {
+      style = choose_style(numbers, not free_symbols.is_empty(), note, styles)
+      latest = ordinals.get(style) else 0
+      ordinal = match style {
+        :numbers => latest + 1
+        :letters => next_free_letter(owners, latest)
+        :symbols => next_free_symbol(free_symbols, latest)
+      }
+
+      ordinals[style] = ordinal
+      Marker { style, ordinal }
+    }
+
+    marked.push(MarkedNote { text: note.text, places: note.places, marker })
   }
 
   marked

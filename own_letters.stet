@@ -13,3 +13,26 @@ fn Note.read_letter(self) -> Letter? {
 
   Int(letter[0] - 'a') + 1
 }
+
+// Returns the text of the note that has each letter. If two notes shared one, a reader couldn't
+// tell which of them a marker meant.
+fn letter_owners(notes: [LiftedNote]) -> Map<Letter, Text> {
+  var owners = Map<Letter, Text>()
+  for note in notes {
+    letter = note.letter else continue
+    if owners.get(letter) is some(owner) {
+      fail Refusal.shared_letter(owner, note.text, spell_in_letters(letter))
+    }
+
+    owners[letter] = note.text
+  }
+
+  owners
+}
+
+// Returns the first ordinal after `latest` that isn't some note's own letter.
+fn next_free_letter(owners: Map<Letter, Text>, latest: Size) -> Ordinal {
+  var ordinal: Ordinal = latest + 1
+  while ordinal <= alphabet_size and owners.has(ordinal) { ordinal += 1 }
+  ordinal
+}

@@ -13,6 +13,8 @@ pub type Refusal =
   | bad_letter(Text, Text)
   // This note is listed with both of these letters.
   | two_letters(Text, Text, Text)
+  // These two notes both have this letter.
+  | shared_letter(Text, Text, Text)
   | no_styles
   // Numbers are the only style, and this note has to be marked at a place that follows a number.
   | would_be_exponent(Text, Place)
@@ -34,6 +36,8 @@ pub Refusal is Shown {
       :bad_letter(note, letter) => "the note \"{note}\" has the letter \"{letter}\", which isn't one of the small letters a to z"
       :two_letters(note, first, second) =>
         "the note \"{note}\" has two letters, \"{first}\" and \"{second}\""
+      :shared_letter(first, second, letter) =>
+        "the notes \"{first}\" and \"{second}\" both have the letter \"{letter}\""
       :no_styles => "no marker style is available"
       :would_be_exponent(note, place) => "the note \"{note}\" needs letters or symbols, since a numeric marker on {place} could be read as an exponent"
       :no_free_symbol(note, none) => "the note \"{note}\" needs numbers or letters, since every symbol is already in the table's own text"

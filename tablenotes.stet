@@ -14,7 +14,7 @@ part proofs/groups, proofs/pages, proofs/reading_order, proofs/markers
 // Marks the table with its notes, and returns its pages, of which there's at least one.
 //
 // Each of `page_breaks` is the row that starts a new page. `styles` is in order of preference, and
-// a note takes the first that's safe everywhere that it's marked.
+// a note with no letter of its own takes the first that's safe everywhere that it's marked.
 pub fn annotate(
   table: Table,
   notes: [Note],
