@@ -58,6 +58,22 @@ fn check_groups(rows: Size, columns: Size, page_size: Int) {
   }
 }
 
+// Lists "Provisional." once for each row, with its letter, and gives each row a note that has none.
+fn check_letters(rows: Size, columns: Size) {
+  var notes = List<Note>()
+  for row in 0..rows {
+    notes.push(Note { text: "Row {row}.", cells: [Cell { row, column: 0 }] })
+    notes.push(Note { text: "Provisional.", cells: [Cell { row, column: 1 }], letter: "p" })
+  }
+
+  page = tablenotes.annotate(figures(rows, columns), notes)[0]
+  if page.footnotes.size != rows + 1 { panic("there are {page.footnotes.size} footnotes") }
+
+  // The letter is on the column's heading and on its footnote, and no row's note has it.
+  if page.to_text().count("[p]") != 2 { panic("the text is wrong") }
+  if page.to_html().text().count("<sup>p</sup>") != 2 { panic("the HTML is wrong") }
+}
+
 fn main() {
   check_size(rows: 100_000, columns: 10, page_size: 50)
   check_size(rows: 100_000, columns: 10, page_size: 100_000)
@@ -65,4 +81,5 @@ fn main() {
   check_groups(rows: 100_000, columns: 10, page_size: 50)
   check_groups(rows: 100_000, columns: 10, page_size: 100_000)
   check_groups(rows: 10, columns: 100_000, page_size: 10)
+  check_letters(rows: 100_000, columns: 10)
 }

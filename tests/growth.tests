@@ -60,6 +60,16 @@ test "many notes take symbols quickly, however many of those the table has" {
   expect_annotated_quickly(table, notes, [:symbols, :letters])
 }
 
+test "many notes are marked quickly when every letter is some note's own" {
+  table = filled_table(3_000, 2, "12")
+  var notes = table.all_cells().map(cell => Note { text: "On {cell}.", cells: [cell] })
+  for at, letter in "abcdefghijklmnopqrstuvwxyz".char_list() {
+    notes[notes.size - 1 - at].letter = "{letter}"
+  }
+
+  expect_annotated_quickly(table, notes)
+}
+
 fn groups_of(size: Int, count: Int) -> List<Group> {
   List.filled_by(count / size, at => Group {
     heading: "Group",

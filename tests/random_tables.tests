@@ -77,6 +77,20 @@ pub fn random_note(table: Table) -> Note {
   Note { text: "note {Sim.below(6)}", cells }
 }
 
+// Gives some listings of some notes a letter. No note gets two, and no two notes get the same one.
+// Most are early in the alphabet, where the other notes have to pass over them.
+pub fn with_random_letters(notes: [Note]) -> List<Note> {
+  var unused: List<Text> = ["a", "b", "c", "e", "p", "z"], letters = Map<Text, Text>()
+  for note in notes {
+    if not letters.has(note.text) { letters[note.text] = unused.remove(Sim.below(unused.size)) }
+  }
+
+  notes.map(note => Note {
+    ..note,
+    letter: if Sim.below(2) == 0 { letters.get(note.text) } else { none },
+  })
+}
+
 pub fn random_breaks(table: Table) -> List<Int> {
   List.filled_by(Sim.below(4), _ => Sim.below(table.rows.size + 1))
 }

@@ -6,6 +6,7 @@ import tablenotes {
 }
 import ./random_tables {
   blanks, numbers, random_breaks, random_note, random_table, with_random_groups,
+  with_random_letters,
 }
 
 data Spot { place: Place, marked: Marked, last_text: Text }
@@ -65,6 +66,13 @@ fn is_same_note(a: Str, b: Str) -> Bool { unspaced(a) == unspaced(b) }
 
 fn attached(notes: [Note], text: Str) -> Set<Cell> {
   Set.of(notes.filter(note => is_same_note(note.text, text)).flat_map(note => note.cells))
+}
+
+fn own_letter(notes: [Note], text: Str) -> Text? {
+  notes
+    .filter(note => is_same_note(note.text, text) and not note.cells.is_empty())
+    .filter_map(note => note.letter)
+    .first()
 }
 
 fn explanation(page: Page, marker: Marker) -> Text {
@@ -151,23 +159,33 @@ fn free_symbols(pages: [Page]) -> List<Text> {
   all.filter(symbol => not texts.any(text => text.contains(symbol)))
 }
 
-fn expect_markers_in_order(pages: [Page], styles: [Style]) {
+// Lists the letters that are no note's own. No test here needs more than z.
+fn free_letters(notes: [Note]) -> List<Text> {
+  own = notes.filter_map(note => own_letter(notes, note.text))
+  "abcdefghijklmnopqrstuvwxyz".chars.map(char => "{char}").filter(letter => not own.has(letter))
+}
+
+fn expect_markers_in_order(notes: [Note], pages: [Page], styles: [Style]) {
   free = free_symbols(pages)
-  var seen = Map<Marker, Text>(), follows_number = Set<Marker>()
+  var seen = Map<Marker, Text>(), handed_out = List<Marker>(), follows_number = Set<Marker>()
   for page in pages {
     for spot in spots(page) {
       expect Set.of(spot.marked.markers).size == spot.marked.markers.size
       for marker in spot.marked.markers {
         if not seen.has(marker) {
-          earlier = seen.count((other, _) => other.style == marker.style)
-          if marker.style == :symbols {
-            expect not free.is_empty()
-            expect marker.text() == free[earlier % free.size].repeat(earlier / free.size + 1)
-          } else {
-            expect marker.ordinal == earlier + 1
-          }
-
           seen[marker] = explanation(page, marker)
+          if own_letter(notes, seen[marker]) is some(letter) {
+            expect marker.text() == letter
+          } else {
+            earlier = handed_out.count(other => other.style == marker.style)
+            expect marker.text() == match marker.style {
+              :numbers => "{earlier + 1}"
+              :letters => free_letters(notes)[earlier]
+              :symbols => free[earlier % free.size].repeat(earlier / free.size + 1)
+            }
+
+            handed_out.push(marker)
+          }
         }
 
         expect seen[marker] == explanation(page, marker)
@@ -180,7 +198,7 @@ fn expect_markers_in_order(pages: [Page], styles: [Style]) {
   }
 
   expect Set.of(seen.values().map(text => unspaced(text))).size == seen.size
-  for marker, _ in seen {
+  for marker in handed_out {
     safe = styles.filter(style => match style {
       :numbers => not follows_number.has(marker)
       :letters => true
@@ -191,12 +209,15 @@ fn expect_markers_in_order(pages: [Page], styles: [Style]) {
   }
 }
 
-// The notes that start at each place are numbered in the order that the caller first used them.
+// The notes that start at each place are numbered in the order that the caller first used them,
+// unless they have their own letters.
 fn expect_ties_in_callers_order(notes: [Note], pages: [Page]) {
   var seen = Set<Marker>()
   for page in pages {
     for spot in spots(page) {
-      starting = spot.marked.markers.filter(marker => not seen.has(marker))
+      starting = spot.marked.markers.filter(
+        marker => not seen.has(marker) and own_letter(notes, explanation(page, marker)) is none
+      )
       seen.extend(starting)
       for style in Style.all {
         positions = starting
@@ -270,7 +291,7 @@ fn expect_under_own_groups(groups: [Group], shown: [MarkedGroup], start: Int, co
 fn expect_every_rule(table: Table, notes: [Note], page_breaks: [Int], styles: [Style]) {
   pages = annotate(table, notes, page_breaks, styles)
   expect_same_table(table, page_breaks, pages)
-  expect_markers_in_order(pages, styles)
+  expect_markers_in_order(notes, pages, styles)
   expect_ties_in_callers_order(notes, pages)
   expect_first_accurate_places(table, notes, annotate(table, notes, [], styles)[0])
   for page in pages {
@@ -303,6 +324,24 @@ test "the rules hold for random tables that have groups" (preferred: List<Style>
   table = with_random_groups(random_table())
   notes = List.filled_by(Sim.below(7), _ => respaced(random_note(table)))
   expect_every_rule(table, notes, random_breaks(table), preferred + [:letters])
+}
+
+test "the rules hold for random notes that have their own letters" (preferred: List<Style>) {
+  table = with_random_groups(random_table())
+  notes = with_random_letters(List.filled_by(Sim.below(9), _ => random_note(table))).map(respaced)
+  expect_every_rule(table, notes, random_breaks(table), preferred + [:letters])
+}
+
+fn notes_by_place(page: Page) -> List<Set<Text>> {
+  spots(page).map(spot => Set.of(spot.marked.markers.map(marker => explanation(page, marker))))
+}
+
+test "giving notes letters moves no note" (_run: u8) {
+  table = with_random_groups(random_table())
+  plain = List.filled_by(Sim.below(9), _ => random_note(table))
+  page_breaks = random_breaks(table)
+  expect annotate(table, with_random_letters(plain), page_breaks).map(notes_by_place)
+    == annotate(table, plain, page_breaks).map(notes_by_place)
 }
 
 fn is_marked_after_number(page: Page, text: Str, place: Place) -> Bool {
