@@ -22,17 +22,24 @@ fn mark_notes(
 ) -> List<MarkedNote> {
   proved require groups.describes(table)
 
-  claim if can_mark_anything(table, styles) { succeeds == notes_fit(table, notes) }
-  claim succeeds == (notes_fit(table, notes) and all_have_styles(table, notes, styles))
+  spec are_sound = notes_fit(table, notes) and share_no_letter(notes)
+
+  claim if can_mark_anything(table, styles) { succeeds == are_sound }
+  claim succeeds == (are_sound and all_have_styles(table, notes, styles))
   claim if succeeds { are_marked(table, notes, result) }
   claim if succeeds {
     every note in result {
-      best_style(styles, is_ever_after_number(table, notes, note.text), table.has_free_symbol())
-        == note.marker.style
+      has_own_letter(notes, note.text)
+        or best_style(
+          styles,
+          is_ever_after_number(table, notes, note.text),
+          table.has_free_symbol(),
+        ) == note.marker.style
     }
   }
 
-  claim if succeeds { follow_reading_order(table, result) }
+  claim if succeeds { keep_own_letters(notes, result) }
+  claim if succeeds { follow_reading_order(table, notes, result) }
   claim if succeeds {
     every note in result { is_first_used(notes, note.text) }
   }
@@ -57,6 +64,7 @@ fn mark_notes(
     }
   }
 
+  proof lifted_letters_agree(notes, lifted)
   marked = assign_markers(table, lifted, styles)
   prove every i, note in marked { is_placed(table, notes, note.text, note.places) } by {
     prove is_placed(table, notes, lifted[i].text, lifted[i].places)
@@ -83,6 +91,10 @@ fn lift_notes(table: Table, groups: GroupIndex, notes: [Note]) -> List<LiftedNot
     every other in result { is_first_used(notes, other.text) }
   }
 
+  claim if succeeds {
+    every note in result { is_letter_of(notes, note.text, note.letter) }
+  }
+
   claim if succeeds { have_no_twins(result) }
 
   merged = merge_twins(table, notes)
@@ -107,10 +119,16 @@ fn merge_twins(table: Table, notes: [Note]) -> Map<List<Char>, MergedNote> {
     every _, note in result { is_first_used(notes, note.text) }
   }
 
+  claim if succeeds {
+    every _, note in result { is_letter_of(notes, note.text, note.letter) }
+  }
+
   var merged = Map<List<Char>, MergedNote>()
   for index, note in notes {
     invariant is_merged(table, notes[..index], merged)
     invariant every _, done in merged { is_first_used(notes, done.text) }
+    invariant every _, done in merged { is_letter_of(notes[..index], done.text, done.letter) }
+    invariant notes_fit(table, notes[..index])
 
     if looks_blank(note.text) { fail Refusal.blank_note(index) }
     if note.cells.first_where(cell => table.is_outside(cell)) is some(cell) {
@@ -192,18 +210,25 @@ fn assign_markers(table: Table, notes: [LiftedNote], styles: [Style]) -> List<Ma
 
   proved require table.has_sound_groups()
 
-  claim succeeds == every note in notes {
-    best_style(styles, has_hazard(table, note.places), table.has_free_symbol()) is not none
-  }
+  claim succeeds
+    == (have_different_letters(notes) and every note in notes {
+      note.letter is not none
+        or best_style(styles, has_hazard(table, note.places), table.has_free_symbol()) is not none
+    })
 
   claim if succeeds {
-    every note in result {
-      best_style(styles, has_hazard(table, note.places), table.has_free_symbol())
-        == note.marker.style
+    every i, note in result {
+      if notes[i].letter is some(letter) {
+        note.marker.style == :letters and note.marker.ordinal == letter
+      } else {
+        not is_taken(notes, note.marker)
+          and best_style(styles, has_hazard(table, note.places), table.has_free_symbol())
+            == note.marker.style
+      }
     }
   }
 
-  claim if can_mark_anything(table, styles) { succeeds }
+  claim if can_mark_anything(table, styles) { succeeds == have_different_letters(notes) }
   claim if succeeds {
     result.size == notes.size and every i, note in result {
       note.text == notes[i].text and identical(note.places, notes[i].places)
@@ -215,7 +240,7 @@ fn assign_markers(table: Table, notes: [LiftedNote], styles: [Style]) -> List<Ma
   }
 
   claim if succeeds { have_different_markers(result) }
-  claim if succeeds { count_up(table, result) }
+  claim if succeeds { count_up(table, notes, result) }
 
   owners = letter_owners(notes)
   numbers = NumberIndex.of(table)
@@ -224,12 +249,19 @@ fn assign_markers(table: Table, notes: [LiftedNote], styles: [Style]) -> List<Ma
   for index, note in notes {
     invariant marked.size == index
 
-    invariant every done in marked {
-      done.marker.ordinal <= (ordinals.get(done.marker.style) else 0)
+    invariant every i, done in marked {
+      if notes[i].letter is some(letter) {
+        done.marker.style == :letters and done.marker.ordinal == letter
+      } else {
+        not is_taken(notes, done.marker)
+          and done.marker.ordinal <= (ordinals.get(done.marker.style) else 0)
+      }
     }
 
     invariant every marker: Marker {
-      if table.allows(marker) and marker.ordinal <= (ordinals.get(marker.style) else 0) {
+      if table.allows(marker)
+          and not is_taken(notes, marker)
+          and marker.ordinal <= (ordinals.get(marker.style) else 0) {
         any done in marked { done.marker == marker }
       }
     }
@@ -243,6 +275,13 @@ fn assign_markers(table: Table, notes: [LiftedNote], styles: [Style]) -> List<Ma
         :numbers => latest + 1
         :letters => next_free_letter(owners, latest)
         :symbols => next_free_symbol(free_symbols, latest)
+      }
+
+      // The count passes over just the markers that this note couldn't have.
+      prove every skipped: Marker {
+        if skipped.style == style and latest < skipped.ordinal < ordinal {
+          not table.allows(skipped) or is_taken(notes, skipped)
+        }
       }
 
       ordinals[style] = ordinal
@@ -354,21 +393,25 @@ spec fn starts_no_later(first: Set<Place>, second: Set<Place>) -> Bool {
   }
 }
 
-spec fn count_up(table: Table, notes: [MarkedNote]) -> Bool {
-  every j, note in notes {
+spec fn count_up(table: Table, notes: [LiftedNote], marked: [MarkedNote]) -> Bool {
+  every j, note in marked {
     every previous: Marker {
-      if previous.is_due_before(table, note.marker) {
-        any i in 0..j { notes[i].marker == previous }
+      if previous.is_due_before(table, note.marker)
+          and not is_taken(notes, note.marker)
+          and not is_taken(notes, previous) {
+        any i in 0..j { marked[i].marker == previous }
       }
     }
   }
 }
 
-spec fn follow_reading_order(table: Table, notes: [MarkedNote]) -> Bool {
-  every note in notes {
+spec fn follow_reading_order(table: Table, notes: [Note], marked: [MarkedNote]) -> Bool {
+  every note in marked {
     every previous: Marker {
-      if previous.is_due_before(table, note.marker) {
-        any other in notes {
+      if previous.is_due_before(table, note.marker)
+          and not is_own_letter(notes, note.marker)
+          and not is_own_letter(notes, previous) {
+        any other in marked {
           other.marker == previous and starts_no_later(other.places, note.places)
         }
       }

@@ -198,16 +198,33 @@ spec fn Table.mentions(self, part: Str) -> Bool {
     }
 }
 
+// A note that was given a letter is explained under it, and a reader who looks that letter up never
+// finds another note. This judges a marker by how it's spelled.
+spec fn uses_own_letters(notes: [Note], page: Page) -> Bool {
+  every footnote in page.footnotes {
+    every note in notes {
+      if not note.cells.is_empty() and note.letter is some(letter) {
+        (footnote.marker.spelling() == letter.bytes) == are_twins(note.text, footnote.text)
+      }
+    }
+  }
+}
+
 spec fn has_best_styles(table: Table, notes: [Note], styles: [Style], page: Page) -> Bool {
   every footnote in page.footnotes {
-    best_style(styles, is_ever_after_number(table, notes, footnote.text), table.has_free_symbol())
-      == footnote.marker.style
+    has_own_letter(notes, footnote.text)
+      or best_style(
+        styles,
+        is_ever_after_number(table, notes, footnote.text),
+        table.has_free_symbol(),
+      ) == footnote.marker.style
   }
 }
 
 spec fn all_have_styles(table: Table, notes: [Note], styles: [Style]) -> Bool {
   every note in notes {
     note.cells.is_empty()
+      or has_own_letter(notes, note.text)
       or best_style(styles, is_ever_after_number(table, notes, note.text), table.has_free_symbol())
         is not none
   }
@@ -259,13 +276,16 @@ spec fn keep_their_markers(pages: [Page]) -> Bool {
 }
 
 // A reader never meets a style's third marker before its second, so none is skipped either, unless
-// its symbol is in the table's own text.
-spec fn are_in_reading_order(table: Table, pages: [Page]) -> Bool {
+// its symbol is in the table's own text. The notes' own letters are left out of this count.
+spec fn are_in_reading_order(table: Table, notes: [Note], pages: [Page]) -> Bool {
   every page in pages {
     every place: Place {
       every marker: Marker {
         every previous: Marker {
-          if page.has_marker(place, marker) and previous.is_due_before(table, marker) {
+          if page.has_marker(place, marker)
+              and previous.is_due_before(table, marker)
+              and not is_own_letter(notes, marker)
+              and not is_own_letter(notes, previous) {
             is_met_by(pages, place, previous)
           }
         }
@@ -338,13 +358,59 @@ spec fn is_well_formed(table: Table, notes: [Note], page_breaks: [Int]) -> Bool 
   table.is_even()
     and table.has_sound_groups()
     and notes_fit(table, notes)
+    and share_no_letter(notes)
     and every row in page_breaks { 0 <= row <= table.rows.size }
 }
 
 spec fn notes_fit(table: Table, notes: [Note]) -> Bool {
-  every note in notes {
-    not is_unseen(note.text) and every cell in note.cells { table.has_cell(cell) }
+  (every note in notes {
+    not is_unseen(note.text)
+      and note.has_sound_letter()
+      and every cell in note.cells { table.has_cell(cell) }
+  }) and have_one_letter_each(notes)
+}
+
+spec fn Note.has_sound_letter(self) -> Bool {
+  if @letter is some(letter) { letter.size == 1 and 'a' <= letter[0] <= 'z' }
+}
+
+// Counts from 1 for a. A note on no cells is left out, and its letter with it.
+spec fn Note.used_letter(self) -> Int? {
+  if not @cells.is_empty() and @letter is some(letter) and letter.size == 1 {
+    letter[0] - 'a' + 1
+  } else {
+    none
   }
+}
+
+spec fn have_one_letter_each(notes: [Note]) -> Bool {
+  every a in notes {
+    every b in notes {
+      if a.used_letter() is some(one)
+          and b.used_letter() is some(other)
+          and are_twins(a.text, b.text) {
+        one == other
+      }
+    }
+  }
+}
+
+spec fn share_no_letter(notes: [Note]) -> Bool {
+  every a in notes {
+    every b in notes {
+      if a.used_letter() is some(letter) and b.used_letter() == letter { are_twins(a.text, b.text) }
+    }
+  }
+}
+
+spec fn has_own_letter(notes: [Note], text: Str) -> Bool {
+  any note in notes {
+    are_twins(note.text, text) and note.used_letter() is not none
+  }
+}
+
+spec fn is_own_letter(notes: [Note], marker: Marker) -> Bool {
+  marker.style == :letters and any note in notes { note.used_letter() == marker.ordinal }
 }
 
 spec fn is_cut_from(table: Table, page: Page) -> Bool {

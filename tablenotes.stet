@@ -9,7 +9,7 @@ import unicode
 
 part tables, groups, notes, refusals, lifting, exponents, free_symbols, own_letters, markers
 part pages, plain_text, html_output, promises
-part proofs/groups, proofs/pages, proofs/reading_order, proofs/markers
+part proofs/groups, proofs/pages, proofs/reading_order, proofs/markers, proofs/own_letters
 
 // Marks the table with its notes, and returns its pages, of which there's at least one.
 //
@@ -73,8 +73,12 @@ pub fn annotate(
     every page in result { has_honest_groups(table, notes, page) }
   }
 
+  claim if succeeds {
+    every page in result { uses_own_letters(notes, page) }
+  }
+
   claim if succeeds { keep_their_markers(result) }
-  claim if succeeds { are_in_reading_order(table, result) }
+  claim if succeeds { are_in_reading_order(table, notes, result) }
   claim if succeeds {
     hold_the_table(table, result)
       and break_at(table, page_breaks, result)
@@ -129,6 +133,10 @@ pub fn annotate(
 
   prove every page in pages { borrows_no_symbol(table, page) } by {
     shown_notes_stand_out(table, notes, marked, page)
+  }
+
+  prove every page in pages { uses_own_letters(notes, page) } by {
+    shown_letters_are_own(notes, marked, page)
   }
 
   proof shown_notes_are_in_order(table, notes, marked, pages)

@@ -33,11 +33,11 @@ proof fn shown_notes_are_in_order(
   pages: [Page],
 ) {
   require are_marked(table, notes, marked)
-    and follow_reading_order(table, marked)
+    and follow_reading_order(table, notes, marked)
     and hold_the_table(table, pages)
     and table.has_sound_groups()
   require every page in pages { shows_notes(page, marked) }
-  claim are_in_reading_order(table, pages)
+  claim are_in_reading_order(table, notes, pages)
 
   prove every note in marked {
     every place in note.places {
