@@ -22,9 +22,7 @@ fn Note.read_letter(self) -> Letter? {
 fn letter_owners(notes: [LiftedNote]) -> Map<Letter, Text> {
   claim succeeds == have_different_letters(notes)
   claim if succeeds {
-    every letter: Letter {
-      result.has(letter) == any note in notes { note.letter == letter }
-    }
+    every marker: Marker { is_owned(result, marker) == is_taken(notes, marker) }
   }
 
   var owners = Map<Letter, Text>()
@@ -42,8 +40,10 @@ fn letter_owners(notes: [LiftedNote]) -> Map<Letter, Text> {
 
 // Returns the first ordinal after `latest` that isn't some note's own letter.
 fn next_free_letter(owners: Map<Letter, Text>, latest: Size) -> Ordinal {
-  claim result > latest and (result > alphabet_size or not owners.has(result))
-  claim every skipped in latest + 1..result { skipped <= alphabet_size and owners.has(skipped) }
+  claim result > latest and not is_owned(owners, Marker { style: :letters, ordinal: result })
+  claim every skipped: Marker {
+    if skipped.style == :letters and latest < skipped.ordinal < result { is_owned(owners, skipped) }
+  }
 
   var ordinal: Ordinal = latest + 1
   while ordinal <= alphabet_size and owners.has(ordinal) { ordinal += 1 }
@@ -66,6 +66,10 @@ spec fn have_different_letters(notes: [LiftedNote]) -> Bool {
       notes[i].letter is none or notes[i].letter != notes[j].letter
     }
   }
+}
+
+spec fn is_owned(owners: Map<Letter, Text>, marker: Marker) -> Bool {
+  marker.style == :letters and marker.ordinal <= alphabet_size and owners.has(marker.ordinal)
 }
 
 spec fn is_taken(notes: [LiftedNote], marker: Marker) -> Bool {
