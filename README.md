@@ -93,6 +93,44 @@ All        5.4    5.0  5.2    4.8
 - **For a layout of your own,** use `page.column_groups` and `page.row_groups`. Each group has its marked `heading`, the page's columns or rows that it covers (`on_page`), those that it covers in the whole table (`in_table`), and whether it started on an earlier page (`is_continued`).
 - **In HTML,** a page that has groups has `border="1"`, so that a reader can see them with no style sheet. The demo's style sheet replaces those borders.
 
+## A note's own letter
+If your readers know a note by sight, give it a `letter`, which is one of "a" to "z".
+
+```stet
+import reports/tablenotes { Cell, Column, Note, Row, Table }
+
+fn main() {
+  jobless = Table {
+    title: "Jobless",
+    columns: ["Men", "Women"].map(heading => Column { heading, align: :right }),
+    rows: [
+      Row { heading: "Denmark", cells: ["4.9", "5.0"] },
+      Row { heading: "Norway", cells: ["4.1", "3.7"] },
+    ],
+  }
+
+  notes = [
+    Note { text: "Provisional.", cells: jobless.row_cells(0), letter: "p" },
+    Note { text: "New survey.", cells: [Cell { row: 1, column: 1 }] },
+  ]
+
+  for page in tablenotes.annotate(jobless, notes) { Console.print(page.to_text()) }
+}
+```
+```text
+Jobless
+            Men  Women
+----------  ---  --------
+Denmark[p]  4.9    5.0
+Norway      4.1    3.7[a]
+
+[a]  New survey.
+[p]  Provisional.
+```
+- **The note always gets its letter,** even where a number would be safe, and whatever styles you allow, even none.
+- **The other notes** take their markers from your styles. Their letters start at a, and pass over any that you gave to a note, so two notes never share one.
+- **If you list a note several times,** giving its letter once is enough. A listing that's on no cells is left out, and its letter with it.
+
 ## The calls
 | Call | What it does |
 |-|-|
@@ -105,12 +143,12 @@ All        5.4    5.0  5.2    4.8
 | `group.to_text()`, `group.to_html()` | Draw the heading of one of a page's groups, with its markers and any " (continued)". |
 
 - **Rows and columns** count from 0, without their own or their groups' headings. A page break is the row that starts a new page.
-- **Styles** are `:numbers` (1, 2), `:letters` (a to z, then aa) and `:symbols` (`* † ‡ § ‖ ¶`, then doubled). List those that you allow, best first. The default is `[:numbers, :letters]`. A note takes the first one that's safe everywhere that it's marked.
+- **Styles** are `:numbers` (1, 2), `:letters` (a to z, then aa) and `:symbols` (`* † ‡ § ‖ ¶`, then doubled). List those that you allow, best first. The default is `[:numbers, :letters]`. A note with no letter of its own takes the first one that's safe everywhere that it's marked.
 - **Text counts as a number** if it has a digit anywhere, in any script, as "180 km/h", "2024 GDP" and "5 users" do. Text with no digit, such as "XII", "十二" or "Area (km)", can still take a numeric marker. If that would mislead, leave `:numbers` out of the styles.
-- **A symbol that's in the table's own text** is never a marker, alone or repeated, so a table with "0.05*" starts at †. That text is the title, the corner, the headings (groups' too) and the cells, on any page, but not the notes. If it has all six, symbols aren't safe for any note. Numbers and letters are never skipped, so your own "[1]" or "x¹" can still look like a marker.
+- **A symbol that's in the table's own text** is never a marker, alone or repeated, so a table with "0.05*" starts at †. That text is the title, the corner, the headings (groups' too) and the cells, on any page, but not the notes. If it has all six, symbols aren't safe for any note. Numbers and letters aren't skipped for being in that text, so your own "[1]" or "x¹" can still look like a marker.
 - **Notes with the same text** are one note, so you can attach a caveat one value at a time. Whitespace at the ends is ignored, and each run of it inside counts as one space, including tabs, line breaks and no-break spaces. The first of them in your list that's on any cell gives the footnote its text, just as you wrote it, and its turn among notes that start at the same place. Any other difference, such as capitals, invisible characters or how an accent is encoded, makes two notes.
 - **Right-to-left text** needs its HTML inside an element with `dir="rtl"`, or a marker may be shown beside a number that starts its cell.
-- **`annotate` fails** with a `Refusal` if a row has the wrong number of cells, a note is blank, or a cell or a page break is outside the table. It fails if a group has a blank heading, covers nothing, reaches outside the table or overlaps another of its kind. It also fails if a note has no style that it can use, as when numbers are the only style and its marker would follow a number, or symbols are the only style and the table has all six.
+- **`annotate` fails** with a `Refusal` if a row has the wrong number of cells, a note is blank, or a cell or a page break is outside the table. It fails if a group has a blank heading, covers nothing, reaches outside the table or overlaps another of its kind. It fails if a letter isn't one of a to z, even on a note that has no cells, if a note has two different letters, or if two notes have the same one. It also fails if a note has no letter of its own and no style that it can use, as when numbers are the only style and its marker would follow a number, or symbols are the only style and the table has all six.
 
 NOTES.md has the finer rules, such as what counts as a digit.
 
@@ -123,10 +161,11 @@ These hold for the pages that `annotate` returns, whatever it's given. promises.
 - Every marker on a page is explained on that page, once, and the page explains no others. No marker is at one place twice.
 - Every footnote is one of your notes, in the exact text of the first that has its words and is on any cell.
 - A note has the same marker on every page, and no other note has it. No two footnotes differ only in their spacing.
-- Each style's markers first appear in reading order. None is skipped, except for the symbols that are in the table's own text.
+- A note that you gave a letter has that letter as its marker on every page that it's on, and no other note has it. Letters play no part in where a note is marked.
+- Apart from the letters that you gave, each style's markers first appear in reading order. None is skipped, except for those letters and the symbols that are in the table's own text.
 - No numeric marker is on text that has a digit, or in a blank cell whose nearest text on the left has one. "Digit" and "blank" mean what NOTES.md says, and exponents.stet and tables.stet have the exact terms.
 - No marker is spelled with a symbol that's in the title, the corner, a heading (a group's too) or a cell.
-- A note takes the first of your styles that's safe everywhere that it's marked.
+- A note with no letter of its own takes the first of your styles that's safe everywhere that it's marked.
 - The pages have every row once, in order, with its text and alignment unchanged. They break just where you asked, and none is empty unless the table is.
 - It refuses the input that's listed above, and no other. So if you allow letters, or allow symbols and the table lacks one of them, it only refuses malformed input.
 
