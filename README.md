@@ -153,29 +153,35 @@ Norway      4.1    3.7[a]
 NOTES.md has the finer rules, such as what counts as a digit.
 
 ## What's proved
-These hold for the pages that `annotate` returns, whatever it's given. promises.stet has their exact terms.
-- A note's markers cover exactly the cells that it was attached to, however it was spaced. One on the title or a column's heading is true of all the cells under it, on every page.
-- A marker on a group's heading is true of every cell in that group, on every page, and isn't repeated on the group's own columns, rows or cells.
-- On every page, each row and column is under its own group's heading, and under no other. The page has no other groups, and marks as continued just those that started before it.
-- For each of its cells, a note is marked on the title, the column's group, the column's heading, the row's group, the row's heading or the cell: the first of those that's accurate. A blank title or heading is passed over.
+These hold for the pages that `annotate` returns, whatever it's given. NOTES.md says what "digit", "blank" and "reading order" mean, and promises.stet has the exact claims.
+
+Where a note is marked:
+- A note's markers cover exactly the cells that you attached it to, however you spaced its text.
+- A marker on the title or a heading is true of every cell under it, even those on other pages. One on a group's heading isn't repeated on the group's own columns, rows or cells.
+- For each of its cells, a note is marked at the first of these that it wholly covers: the title, the column's group, the column, the row's group, the row, the cell. A blank title or heading is passed over. Page breaks and your own letters make no difference to this.
+
+Which marker it gets:
+- A note has the same marker on every page, and no other note has it.
+- A note that you gave a letter has that letter as its marker. Any other note takes the first of your styles that's safe everywhere that it's marked, by the next two rules.
+- No numeric marker is on text that has a digit, or in a blank cell whose nearest text on the left has one.
+- No marker uses a symbol that's in the title, the corner, a heading (a group's too) or a cell.
+- Apart from the letters that you gave, each style's markers first appear in reading order. The count skips only your own letters, and any symbol that the table's text has.
+
+What a page has:
 - Every marker on a page is explained on that page, once, and the page explains no others. No marker is at one place twice.
-- Every footnote is one of your notes, in the exact text of the first that has its words and is on any cell.
-- A note has the same marker on every page, and no other note has it. No two footnotes differ only in their spacing.
-- A note that you gave a letter has that letter as its marker on every page that it's on, and no other note has it. Letters play no part in where a note is marked.
-- Apart from the letters that you gave, each style's markers first appear in reading order. None is skipped, except for those letters and the symbols that are in the table's own text.
-- No numeric marker is on text that has a digit, or in a blank cell whose nearest text on the left has one. "Digit" and "blank" mean what NOTES.md says, and exponents.stet and tables.stet have the exact terms.
-- No marker is spelled with a symbol that's in the title, the corner, a heading (a group's too) or a cell.
-- A note with no letter of its own takes the first of your styles that's safe everywhere that it's marked.
+- Every footnote is one of your notes, just as you wrote it in its first listing that's on any cell. No two footnotes differ only in their spacing.
 - The pages have every row once, in order, with its text and alignment unchanged. They break just where you asked, and none is empty unless the table is.
-- It refuses the input that's listed above, and no other. So if you allow letters, or allow symbols and the table lacks one of them, it only refuses malformed input.
+- On every page, each row and column is under its own group's heading, and under no other. The page has no other groups, and marks as continued just those that started before it.
 
 These are proved too:
+- `annotate` refuses just the input that's listed under "The calls". So a note never lacks a style if you allow letters, or if you allow symbols and the table lacks one of them.
 - No two markers are spelled alike. None is empty or has a comma, and only numeric ones have the digits 0 to 9.
 - `row_cells`, `column_cells` and `all_cells` list just the cells of that row, column or table, once each. `row_group_cells` and `column_group_cells` list just the table's cells that are in that group.
-- The checks that leave a blank title or blank headings out of a drawing never leave out one that has a marker.
+- A title or a heading that has a marker is never judged blank, which would leave it out of the drawing.
 
 ## Where the proofs stop
-- **They end at the pages as data.** Drawing them is only tested, and a `Page` that you've edited isn't covered.
+- **They end at the pages as data.** Drawing them is only tested, and a `Page` that you've edited isn't covered. In text, rows that have no headings aren't indented, so a reader may not see which of them a group and its markers cover.
+- **They go by characters, and not by how those look.** "Distance in km" has no digit, so it can be drawn as "Distance in km²". A "[1]" that you typed in a cell isn't a marker, though it looks like one. Two footnotes can read the same if they differ in an invisible character.
 - **They trust Stet's Unicode tables** to say which characters are digits, spaces or invisible.
 - **They cover the calls that return.** Indexes and arithmetic that aren't proved safe are checked at run time, and so is that each note has a place and each marker has a note. Drawing a `Page` that you've edited panics if a heading is left without its cells or its alignment, or a group without its columns or rows.
 
