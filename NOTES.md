@@ -1,9 +1,5 @@
 # Notes
 
-## Open questions
-- Should two different notes be allowed the same letter? The ticket doesn't say. For now the table is refused, even if they're on different pages, since nothing else keeps both rule 4 and rule 13.
-- Should a note on no cells be refused for a letter that isn't a to z? The ticket says both that such a letter is refused and that such a note's letter is left out. For now it's refused, as a blank note on no cells is.
-
 ## What must always hold
 1. A note's markers cover exactly the cells that I attached it to, however I spaced it.
 2. A note that covers a whole row, column or group, or the whole table, is marked on a heading or the title, and not on each cell.
@@ -27,7 +23,8 @@
 - Text is blank if it has only spaces and invisible characters. Other control characters are drawn, so they aren't blank.
 - A column or a group is whole only across the whole table, so its heading reads the same on every page. A note on just one page's part of it stays on its rows or cells.
 - A note that has no letter of its own and no safe style is refused. It's never given a style that wasn't offered, or moved to a narrower place.
-- A note's own letter is exactly one of a to z, so an empty text, "aa" and " p" are refused. It's used whatever the styles are, even if there are none.
+- A note's own letter is exactly one of a to z, so an empty text, "aa" and " p" are refused, even on a note with no cells. It's used whatever the styles are, even if there are none.
+- Two different notes with the same letter are refused, even on different pages.
 - A note that's listed several times needs its letter just once, and is refused if it has two different ones.
 - For each of its cells, a note is marked at the first accurate place of these: the title, the column's group, the column, the row's group, the row, the cell. A blank title or heading never carries a marker, and is passed over.
 - A group of one can carry a marker, as can one whose columns or rows have blank headings.
