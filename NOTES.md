@@ -1,5 +1,8 @@
 # Notes
 
+## Open questions
+- Should every page of a table get direction marks if one of them does? The ticket allows them only on a page whose table has a right-to-left script, which I took to mean that page's own rows and headings. So in a right-to-left document, a page with only English and the digits 0 to 9 gets none, and its headings run from the left while a line of bare figures runs from the right. Rule 16 holds for such a page only if it's set left to right.
+
 ## What must always hold
 1. A note's markers cover exactly the cells that I attached it to, however I spaced it.
 2. A note that covers a whole row, column or group, or the whole table, is marked on a heading or the title, and not on each cell.
@@ -16,6 +19,7 @@
 13. A note that I gave a letter is marked with that letter, on every page that it's on.
 14. Giving a note a letter never changes where any note is marked.
 15. I supply notes with no letters without mentioning letters, and a table that has only those comes out with no trace of them.
+16. In text, each cell and its markers are seen under their own column's heading, whatever script the table's texts are in.
 
 ## Other rules
 - A digit is any character that Unicode classes as a number, so "½", "²" and the single character "Ⅻ" are digits too.
@@ -40,8 +44,10 @@
 - A page that starts partway through a group repeats its heading and markers, and is drawn with " (continued)" after them.
 - Page breaks may be in any order. One that's repeated, or at either end of the table, makes no empty page. A table with no rows has one page.
 - A page is drawn without its title, its columns' headings or its rows' headings if those are all blank there. Its groups' headings are still drawn.
-- Text is judged in the order that it's read, and its direction is left to the caller's page.
-- In text, markers are in brackets, whitespace in a cell or a note becomes single spaces, control characters become U+FFFD, and marks that change the direction of text are left out. Long lines aren't wrapped.
+- Text is judged in the order that it's read. The page's direction is the caller's to set.
+- In text, if a page's table has a character of a right-to-left script, its columns follow the page's direction, and so do the markers after each text. Each text takes its own direction from its first letter, or runs from the left if it has none.
+- Only such a page gets direction marks, which take no width and end within their line. A script's digits and signs count, and so does the title, but not the notes, other pages or the caller's own marks. HTML, the block of notes and a text that's drawn alone never get any.
+- In text, markers are in brackets, whitespace in a cell or a note becomes single spaces, control characters become U+FFFD, and the caller's marks that change the direction of text are left out. Long lines aren't wrapped.
 - In text, a group of columns has its heading at its left edge, over dashes as wide as the group. If the heading and its markers don't fit, the group's last column widens, and keeps its alignment.
 - In text, a group of rows has its heading on a line of its own, which widens no column, and its rows' headings are indented by two spaces. An empty line comes before a row in no group that follows a group on the same page.
 - In HTML, a group of columns is one heading that spans them, and a group of rows is a body that starts with a heading across the table. To show what each covers with no style sheet, a page that has groups has borders, and an empty row wherever the text has its empty line after a group.

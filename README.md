@@ -147,7 +147,7 @@ Norway      4.1    3.7[a]
 - **Text counts as a number** if it has a digit anywhere, in any script, as "180 km/h", "2024 GDP" and "5 users" do. Text with no digit, such as "XII", "十二" or "Area (km)", can still take a numeric marker. If that would mislead, leave `:numbers` out of the styles.
 - **A symbol that's in the table's own text** is never a marker, alone or repeated, so a table with "0.05*" starts at †. That text is the title, the corner, the headings (groups' too) and the cells, on any page, but not the notes. If it has all six, symbols aren't safe for any note. Numbers and letters aren't skipped for being in that text, so your own "[1]" or "x¹" can still look like a marker.
 - **Notes with the same text** are one note, so you can attach a caveat one value at a time. Whitespace at the ends is ignored, and each run of it inside counts as one space, including tabs, line breaks and no-break spaces. The first of them in your list that's on any cell gives the footnote its text, just as you wrote it, and its turn among notes that start at the same place. Any other difference, such as capitals, invisible characters or how an accent is encoded, makes two notes.
-- **Right-to-left text** needs its HTML inside an element with `dir="rtl"`, or a marker may be shown beside a number that starts its cell.
+- **Right-to-left text** needs its HTML inside an element with `dir="rtl"`, or a marker may be shown beside a number that starts its cell. In `page.to_text()`, a page whose table has such text gets invisible isolates (U+2068 and U+2069), which keep each cell and its markers in their own column, whichever direction you give the page. Other pages get none, so set those left to right.
 - **`annotate` fails** with a `Refusal` if a row has the wrong number of cells, a note is blank, or a cell or a page break is outside the table. It fails if a group has a blank heading, covers nothing, reaches outside the table or overlaps another of its kind. It fails if a letter isn't one of a to z, even on a note that has no cells, if a note has two different letters, or if two notes have the same one. It also fails if a note has no letter of its own and no style that it can use, as when numbers are the only style and its marker would follow a number, or symbols are the only style and the table has all six.
 
 NOTES.md has the finer rules, such as what counts as a digit.
@@ -187,6 +187,7 @@ These are proved too:
 
 ## What's only tested
 - The text and the HTML. Random pages, and a small table with every mix of blank headings, are drawn both ways and read back, and each text, marker and footnote has to be in its place. Random pages with groups are read back too, and each cell has to be seen under just its own groups. Examples check the layout, and generated text checks the escaping, the spacing and the control characters.
+- That right-to-left text stays in its column. Random pages are laid out in both directions by a model of Unicode's rules, and each text and marker has to be seen where it's written.
 - That notes which start at the same place keep your order, and that markers and footnotes are listed as numbers, then letters, then symbols.
 - Which `Refusal` you get, what it names, and its words.
 - That `all_cells` goes row by row, that a group's cells are listed in order and once each, and that a note on a group that isn't there is refused.

@@ -30,7 +30,9 @@ pub fn Marked.to_html(self) -> Html {
 }
 
 // Returns the heading with its markers, as in "Nordic<sup>1</sup> (continued)".
-pub fn MarkedGroup.to_html(self) -> Html { "{@heading.to_html()}{@suffix()}" }
+pub fn MarkedGroup.to_html(self) -> Html {
+  if @is_continued { "{@heading.to_html()} {continued}" } else { @heading.to_html() }
+}
 
 fn Page.table_html(self) -> Html {
   has_row_headings = @has_row_headings()

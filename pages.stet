@@ -42,9 +42,8 @@ fn Page.has_column_headings(self) -> Bool {
 // The commas keep the markers 1 and 2 from being read as 12.
 fn Marked.marker_list(self) -> Text { @markers.map(marker => marker.text()).join(",") }
 
-fn MarkedGroup.suffix(self) -> Str {
-  if @is_continued { " (continued)" } else { "" }
-}
+// This follows the heading of a group that started on an earlier page.
+const continued = "(continued)"
 
 // A page's columns or rows from `start` up to `end`, which are one group or are all in none.
 data Run { start: Int, end: Int, group: MarkedGroup? = none }

@@ -13,28 +13,40 @@ pub fn Page.notes_text(self) -> Text {
 }
 
 // Returns the text with its markers, as in "12.5[a,b]".
-pub fn Marked.to_text(self) -> Text { one_line(@text) + @bracketed_markers() }
+pub fn Marked.to_text(self) -> Text { @draw(isolates: false) }
 
 // Returns the heading with its markers, as in "Nordic[1] (continued)".
-pub fn MarkedGroup.to_text(self) -> Text { @heading.to_text() + @suffix() }
+pub fn MarkedGroup.to_text(self) -> Text { @draw(isolates: false) }
 
-fn Marked.bracketed_markers(self) -> Text {
-  if @markers.is_empty() { "" } else { "[{@marker_list()}]" }
+// The markers have an isolate of their own, so they're on the same side of every text in a column.
+fn Marked.draw(self, isolates: Bool) -> Text { @draw_text(isolates) + @draw_markers(isolates) }
+
+fn Marked.draw_text(self, isolates: Bool) -> Text { isolate_if(isolates, one_line(@text)) }
+
+fn Marked.draw_markers(self, isolates: Bool) -> Text {
+  if @markers.is_empty() { "" } else { isolate_if(isolates, "[{@marker_list()}]") }
+}
+
+fn MarkedGroup.draw(self, isolates: Bool) -> Text {
+  heading = @heading.draw(isolates)
+  if @is_continued { "{heading} {isolate_if(isolates, continued)}" } else { heading }
 }
 
 fn Page.table_text(self) -> Text {
+  isolates = @has_right_to_left_text()
   var columns = List<DrawnColumn>()
-  if @has_row_headings() { columns.push(@draw_row_headings()) }
+  if @has_row_headings() { columns.push(@draw_row_headings(isolates)) }
   for column, heading in @headings {
-    columns.push(draw_column(heading, @rows.map(row => row.cells[column]), @alignments[column]))
+    cells = @rows.map(row => row.cells[column])
+    columns.push(draw_column(heading, cells, @alignments[column], isolates))
   }
 
-  var text: Text = if @has_title() { "{@title.to_text()}\n" } else { "" }
-  if not @column_groups.is_empty() { text.add(@draw_column_groups(edit columns)) }
+  var text: Text = if @has_title() { "{@title.draw(isolates)}\n" } else { "" }
+  if not @column_groups.is_empty() { text.add(@draw_column_groups(edit columns, isolates)) }
   if @has_column_headings() { text.add(draw_headings(columns)) }
   for run in cut_into_runs(@row_groups, @rows.size) {
     if run.group is some(group) {
-      text.add("{group.to_text()}\n")
+      text.add("{group.draw(isolates)}\n")
     } else if run.start > 0 {
       text.add("\n")
     }
@@ -45,9 +57,9 @@ fn Page.table_text(self) -> Text {
   text
 }
 
-fn Page.draw_row_headings(self) -> DrawnColumn {
+fn Page.draw_row_headings(self, isolates: Bool) -> DrawnColumn {
   corner = Marked { text: @corner, markers: [] }
-  var column = draw_column(corner, @rows.map(row => row.heading), :left)
+  var column = draw_column(corner, @rows.map(row => row.heading), :left, isolates)
   for group in @row_groups {
     for row in group.on_page.first..=group.on_page.last {
       column.lines[heading_lines + row].shift(group_indent)
@@ -59,7 +71,7 @@ fn Page.draw_row_headings(self) -> DrawnColumn {
 }
 
 // Returns the two lines above the columns' headings, and widens `columns` to make room for them.
-fn Page.draw_column_groups(self, edit columns: List<DrawnColumn>) -> Text {
+fn Page.draw_column_groups(self, edit columns: List<DrawnColumn>, isolates: Bool) -> Text {
   // The rows' headings come first, if they're drawn.
   offset = columns.size - @headings.size
   var drawn = columns[..offset].map(column => DrawnColumn.blank(column.width))
@@ -67,7 +79,7 @@ fn Page.draw_column_groups(self, edit columns: List<DrawnColumn>) -> Text {
     width = columns[offset + run.start..offset + run.end].sum(column => column.width + column_gap)
       - column_gap
     if run.group is some(group) {
-      var heading = draw_column(group.heading, [], :left)
+      var heading = draw_column(group.heading, [], :left, isolates)
       heading.widen(max(width - heading.width, 0), :left)
       columns[offset + run.end - 1].widen(heading.width - width, @alignments[run.end - 1])
       drawn.push(heading)
@@ -117,16 +129,19 @@ fn Piece.shift(edit self, distance: Int) {
 
 // In a column that's aligned right, the markers hang in a margin of their own, so that the figures
 // still line up.
-fn draw_column(heading: Marked, cells: [Marked], align: Align) -> DrawnColumn {
+fn draw_column(heading: Marked, cells: [Marked], align: Align, isolates: Bool) -> DrawnColumn {
   entries = [heading] + cells
   var lines = match align {
-    :left => entries.map(entry => Piece(0, entry.to_text()))
+    :left => entries.map(entry => Piece(0, entry.draw(isolates)))
     :right => {
-      texts = entries.map(entry => Piece(0, one_line(entry.text)))
+      texts = entries.map(entry => Piece(0, entry.draw_text(isolates)))
       text_width = widest(texts)
       List.filled_by(
         entries.size,
-        at => Piece(text_width - texts[at].end, texts[at].text + entries[at].bracketed_markers()),
+        at => Piece(
+          text_width - texts[at].end,
+          texts[at].text + entries[at].draw_markers(isolates),
+        ),
       )
     }
   }

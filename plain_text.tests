@@ -1,4 +1,5 @@
 import ./samples { at, note, wordy_table }
+import ./tests/viewer { without_marks }
 
 test "figures line up, whatever markers they have" {
   harvest = Table {
@@ -57,7 +58,9 @@ test "any text leaves a line for each row, and keeps its marker" (text: Text, al
   plans.columns[1].align = align
   plans.rows[0].cells[1] = text
   lines = annotate(plans, [note("x{text}", [at(0, 1)])], [], [:letters])[0].to_text().lines()
-  expect lines.size == 7 and lines[3].ends_with("[a]") and lines[6].starts_with("[a]  x")
+  expect lines.size == 7
+    and without_marks(lines[3]).ends_with("[a]")
+    and lines[6].starts_with("[a]  x")
 }
 
 test "a direction mark beside a space doesn't push a figure out of line" {

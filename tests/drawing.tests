@@ -4,6 +4,7 @@ import html
 import sim
 import tablenotes { Align, Cell, Column, Marked, Note, Page, Row, Style, Table, annotate }
 import ./random_tables { blanks, random_breaks, random_note, random_table }
+import ./viewer { without_marks }
 
 // A title, a heading, a cell or a footnote, as it's seen.
 data Entry { text: Text, markers: List<Text> }
@@ -168,7 +169,7 @@ fn expect_drawn_faithfully(page: Page) {
   expect read_html(page.notes_html().text()) == Drawing { footnotes: expected.footnotes }
 
   in_text = read_text(
-    page.to_text(),
+    without_marks(page.to_text()),
     has_title: not expected.title.is_empty(),
     has_headings: not expected.headings.is_empty(),
     row_count: page.rows.size,
