@@ -3,7 +3,7 @@
 import html
 import sim
 import tablenotes { Align, Cell, Column, Group, MarkedGroup, Page, Row, Table, annotate }
-import ./random_tables { random_breaks, random_groups, random_note }
+import ./random_tables { blanks, random_breaks, random_groups, random_note }
 
 // A cell as it's seen, with the headings of its groups. A group that it doesn't have is empty.
 data Sighting { cell: Text, column_group: Text, row_group: Text }
@@ -173,5 +173,59 @@ test "each cell of a random page is seen under just its own groups" (_run: u8) {
     expected = expected_sightings(table, page)
     expect read_text(page.to_text(), not table.column_groups.is_empty()) == expected
     expect read_html(page.to_html().text()) == expected
+  }
+}
+
+// Returns each row's group, counting from 0, by the layout alone. A group's heading is the only
+// line that starts at the edge and has no gap, and its rows are the indented lines that follow it.
+fn groups_by_layout(lines: [Str]) -> List<Int?> {
+  var rows = List<Int?>(), group: Int? = none, count = 0
+  for line in lines {
+    if line != "" and not line.contains("  ") {
+      group = count
+      count += 1
+    } else if line == "" and group is not none {
+      group = none
+    } else {
+      expect group is none or (line.starts_with("  ") and line[2] != ' ')
+      rows.push(group)
+    }
+  }
+
+  rows
+}
+
+// A heading with only blank cells after it is drawn just as a group's is, so a row that has a
+// heading has cells too.
+fn faceless_row(width: Int) -> Row {
+  if Sim.below(4) == 0 {
+    return Row { heading: "word", cells: List.filled(width, Text("word")) }
+  }
+
+  Row {
+    heading: sim.one_of(blanks),
+    cells: List.filled_by(width, _ => sim.one_of(blanks + ["word"])),
+  }
+}
+
+// Every text is the same word or is blank, so no text says what it is.
+fn faceless_table() -> Table {
+  (width, height) = (1 + Sim.below(2), 1 + Sim.below(6))
+  Table {
+    columns: List.filled(width, Column { heading: "word" }),
+    rows: List.filled_by(height, _ => faceless_row(width)),
+    row_groups: random_groups(height).map(group => Group { ..group, heading: "word" }),
+  }
+}
+
+test "the text shows just which rows each group covers, whatever is blank" (_run: u8) {
+  table = faceless_table()
+  for page in annotate(table, [], random_breaks(table)) {
+    if page.row_groups.is_empty() { continue }
+
+    expect groups_by_layout(page.to_text().lines()[2..]) == List.filled_by(
+      page.rows.size,
+      row => page.row_groups.find_where(group => group.on_page.first <= row <= group.on_page.last),
+    )
   }
 }
