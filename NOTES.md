@@ -20,6 +20,7 @@
 14. Giving a note a letter never changes where any note is marked.
 15. I supply notes with no letters without mentioning letters, and a table that has only those comes out with no trace of them.
 16. In text, each cell and its markers are seen under their own column's heading, whatever script the table's texts are in.
+17. In text, I can tell just which rows each group covers, even if rows or their headings are blank.
 
 ## Other rules
 - A digit is any character that Unicode classes as a number, so "½", "²" and the single character "Ⅻ" are digits too.
@@ -43,13 +44,14 @@
 - Pages break only between rows, so every page has all the columns and their groups. It has just the groups of rows that have a row on it.
 - A page that starts partway through a group repeats its heading and markers, and is drawn with " (continued)" after them.
 - Page breaks may be in any order. One that's repeated, or at either end of the table, makes no empty page. A table with no rows has one page.
-- A page is drawn without its title, its columns' headings or its rows' headings if those are all blank there. Its groups' headings are still drawn.
+- A page is drawn without its title, its columns' headings or its rows' headings if those are all blank there. Its groups' headings are still drawn, and in text, a page that has a group of rows always has the column of rows' headings.
 - Text is judged in the order that it's read. The page's direction is the caller's to set.
 - In text, if a page's table has a character of a right-to-left script, its columns follow the page's direction, and so do the markers after each text. Each text takes its own direction from its first letter, or runs from the left if it has none.
 - Only such a page gets direction marks, which take no width and end within their line. A script's digits and signs count, and so does the title, but not the notes, other pages or the caller's own marks. HTML, the block of notes and a text that's drawn alone never get any.
 - In text, markers are in brackets, whitespace in a cell or a note becomes single spaces, control characters become U+FFFD, and the caller's marks that change the direction of text are left out. Long lines aren't wrapped.
 - In text, a group of columns has its heading at its left edge, over dashes as wide as the group. If the heading and its markers don't fit, the group's last column widens, and keeps its alignment.
 - In text, a group of rows has its heading on a line of its own, which widens no column, and its rows' headings are indented by two spaces. An empty line comes before a row in no group that follows a group on the same page.
+- In text, a row that's in a group and has a blank heading is drawn with "|" in its place, after the group's indent. The bar never carries a marker, and isn't in the page's data or its HTML.
 - In HTML, a group of columns is one heading that spans them, and a group of rows is a body that starts with a heading across the table. To show what each covers with no style sheet, a page that has groups has borders, and an empty row wherever the text has its empty line after a group.
 - A browser lets a heading span 1,000 columns at most, so in HTML a wider group repeats its heading for each 1,000.
 - In HTML, control characters other than whitespace become U+FFFD, and a right-to-left override (U+202E) is left out. Other direction marks are kept.

@@ -91,6 +91,7 @@ All        5.4    5.0  5.2    4.8
 ```
 - **Groups don't nest.** List them in any order. A column or a row is in one group or in none.
 - **For a layout of your own,** use `page.column_groups` and `page.row_groups`. Each group has its marked `heading`, the page's columns or rows that it covers (`on_page`), those that it covers in the whole table (`in_table`), and whether it started on an earlier page (`is_continued`).
+- **In text,** a group's rows are indented, and one that has no heading is drawn with "|" in its place.
 - **In HTML,** a page that has groups has `border="1"`, so that a reader can see them with no style sheet. The demo's style sheet replaces those borders.
 
 ## A note's own letter
@@ -180,13 +181,13 @@ These are proved too:
 - A title or a heading that has a marker is never judged blank, which would leave it out of the drawing.
 
 ## Where the proofs stop
-- **They end at the pages as data.** Drawing them is only tested, and a `Page` that you've edited isn't covered. In text, rows that have no headings aren't indented, so a reader may not see which of them a group and its markers cover.
+- **They end at the pages as data.** Drawing them is only tested, and a `Page` that you've edited isn't covered.
 - **They go by characters, and not by how those look.** "Distance in km" has no digit, so it can be drawn as "Distance in km²". A "[1]" that you typed in a cell isn't a marker, though it looks like one. Two footnotes can read the same if they differ in an invisible character.
 - **They trust Stet's Unicode tables** to say which characters are digits, spaces or invisible.
 - **They cover the calls that return.** Indexes and arithmetic that aren't proved safe are checked at run time, and so is that each note has a place and each marker has a note. Drawing a `Page` that you've edited panics if a heading is left without its cells or its alignment, or a group without its columns or rows.
 
 ## What's only tested
-- The text and the HTML. Random pages, and a small table with every mix of blank headings, are drawn both ways and read back, and each text, marker and footnote has to be in its place. Random pages with groups are read back too, and each cell has to be seen under just its own groups. Examples check the layout, and generated text checks the escaping, the spacing and the control characters.
+- The text and the HTML. Random pages, and a small table with every mix of blank headings, are drawn both ways and read back, and each text, marker and footnote has to be in its place. Random pages with groups are read back too, and each cell has to be seen under just its own groups, in text even if rows or their headings are blank. Examples check the layout, and generated text checks the escaping, the spacing and the control characters.
 - That right-to-left text stays in its column. Random pages are laid out in both directions by a model of Unicode's rules, and each text and marker has to be seen where it's written.
 - That notes which start at the same place keep your order, and that markers and footnotes are listed as numbers, then letters, then symbols.
 - Which `Refusal` you get, what it names, and its words.

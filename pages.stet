@@ -27,8 +27,8 @@ pub data Marked { text: Text, markers: List<Marker> }
 
 pub data Footnote { marker: Marker, text: Text }
 
-// A blank title, or headings that are all blank, carry no markers, so they're left out when a page
-// is drawn.
+// A blank title, or headings that are all blank, carry no markers, so they can be left out when a
+// page is drawn.
 fn Page.has_title(self) -> Bool { not looks_blank(@title.text) }
 
 fn Page.has_row_headings(self) -> Bool {

@@ -35,7 +35,10 @@ fn MarkedGroup.draw(self, isolates: Bool) -> Text {
 fn Page.table_text(self) -> Text {
   isolates = @has_right_to_left_text()
   var columns = List<DrawnColumn>()
-  if @has_row_headings() { columns.push(@draw_row_headings(isolates)) }
+  if @has_row_headings() or not @row_groups.is_empty() {
+    columns.push(@draw_row_headings(isolates))
+  }
+
   for column, heading in @headings {
     cells = @rows.map(row => row.cells[column])
     columns.push(draw_column(heading, cells, @alignments[column], isolates))
@@ -62,7 +65,9 @@ fn Page.draw_row_headings(self, isolates: Bool) -> DrawnColumn {
   var column = draw_column(corner, @rows.map(row => row.heading), :left, isolates)
   for group in @row_groups {
     for row in group.on_page.first..=group.on_page.last {
-      column.lines[heading_lines + row].shift(group_indent)
+      edit piece = column.lines[heading_lines + row]
+      if looks_blank(@rows[row].heading.text) { piece = Piece(0, isolate_if(isolates, group_bar)) }
+      piece.shift(group_indent)
     }
   }
 
@@ -97,6 +102,9 @@ const heading_lines = 2
 const column_gap = 2
 
 const group_indent = 2
+
+// This stands in for a blank heading in a group, whose indent couldn't be seen otherwise.
+const group_bar = "|"
 
 // The lines aren't padded, or one long cell would take its width again for every row.
 data DrawnColumn { width: Int, lines: List<Piece> }

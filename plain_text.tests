@@ -132,5 +132,6 @@ test "groups are drawn even if every other heading is blank" {
     row_groups: [Group { heading: "Top", first: 0, last: 0 }],
   }
 
-  expect annotate(bare, [])[0].to_text() == "Left\n----\nTop\nx     y\n\nx     y\n"
+  expect annotate(bare, [])[0].to_text()
+    == "     Left\n     ----\nTop\n  |  x     y\n\n     x     y\n"
 }
