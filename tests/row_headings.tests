@@ -85,3 +85,56 @@ test "a blank row doesn't look like the end of its group" {
 
     """
 }
+
+fn of_which() -> Table {
+  Table {
+    columns: [Column { heading: "Thousands", align: :right }],
+    rows: [
+      Row { heading: "Jobless", cells: ["100"] },
+      Row { heading: "  Women", cells: ["40"] },
+      Row { heading: "\u{a0}\u{a0}\u{a0}\u{a0}under 25", cells: ["10"] },
+    ],
+  }
+}
+
+fn revised(table: Table) -> Page {
+  annotate(table, [Note { text: "Revised.", cells: table.row_cells(1) }])[0]
+}
+
+test "a row's heading keeps its indent in text" {
+  expect revised(of_which()).to_text() == """
+                  Thousands
+    ------------  ---------
+    Jobless             100
+      Women[1]           40
+        under 25         10
+
+    [1]  Revised.
+
+    """
+}
+
+test "a row's heading keeps its indent in HTML" {
+  html = revised(of_which()).to_html().text()
+  expect html.contains(">\u{a0}\u{a0}Women<sup>1</sup></th>")
+  expect html.contains(">\u{a0}\u{a0}\u{a0}\u{a0}under 25</th>")
+}
+
+test "a row's indent comes after its group's, and a tab or a cell's space is no indent" {
+  var table = of_which()
+  table.row_groups = [Group { heading: "Norway", first: 0, last: 2 }]
+  table.rows.push(Row { heading: "\tAll", cells: [" 150"] })
+  expect revised(table).to_text() == """
+                    Thousands
+    --------------  ---------
+    Norway
+      Jobless             100
+        Women[1]           40
+          under 25         10
+
+    All                   150
+
+    [1]  Revised.
+
+    """
+}
