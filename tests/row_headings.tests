@@ -1,5 +1,8 @@
 // How a row's heading is drawn when it's blank and in a group, or when the caller indented it.
-import tablenotes { Column, Group, Note, Page, Row, Table, annotate }
+import sim
+import tablenotes { Column, Group, Marked, Note, Page, Row, Table, annotate }
+import ./random_tables { random_breaks, random_note, random_table, with_random_groups }
+import ./viewer { without_marks }
 
 fn produce() -> Page {
   table = Table {
@@ -137,4 +140,75 @@ test "a row's indent comes after its group's, and a tab or a cell's space is no 
     [1]  Revised.
 
     """
+}
+
+// None of these starts with a space or a no-break space, so each ends an indent.
+const after_indents: List<Text> = [
+  "word",
+  "two  words ",
+  "<b>",
+  "\t word",
+  "\u{200b} word",
+  "\u{2003}word",
+  "\u{202e} word",
+  "\u{0}",
+]
+
+// An underscore can't be lost as a space can, so a table that's indented by those shows what's
+// right.
+test "every indent of a random table is drawn, and counts towards the width" (_run: u8) {
+  var table = with_random_groups(random_table())
+  var for_text = copy table, for_html = copy table
+  for row in 0..table.rows.size {
+    indent = List.filled_by(Sim.below(5), _ => Text(sim.one_of([" ", "\u{a0}"])))
+    rest = sim.one_of(after_indents)
+    if Sim.below(4) == 0 { continue }
+
+    table.rows[row].heading = indent.join("") + rest
+    underscores = "_".repeat(indent.size)
+    for_text.rows[row].heading = underscores + Marked { text: rest, markers: [] }.to_text()
+    for_html.rows[row].heading = underscores + rest
+  }
+
+  notes = List.filled_by(Sim.below(4), _ => random_note(table))
+  page_breaks = random_breaks(table)
+  for at, page in annotate(table, notes, page_breaks) {
+    text = annotate(for_text, notes, page_breaks)[at].to_text()
+    expect without_marks(page.to_text()) == without_marks(text).replace("_", " ")
+    html = annotate(for_html, notes, page_breaks)[at].to_html().text()
+    expect page.to_html().text() == html.replace("_", "\u{a0}")
+  }
+}
+
+test "a blank heading has no indent" {
+  blank = each("      ", "\u{a0}\u{a0}\u{a0}\u{a0}", "    \u{200b}")
+  table = Table {
+    corner: "C",
+    columns: [Column { heading: "A" }],
+    rows: List.filled(2, Row { heading: blank, cells: ["1"] }),
+    row_groups: [Group { heading: "Top", first: 0, last: 0 }],
+  }
+
+  page = annotate(table, [])[0]
+  expect page.to_text() == "C    A\n---  -\nTop\n  |  1\n\n     1\n"
+  expect page.to_html().text().count(">{blank}</th>") == 2
+}
+
+test "only a row's heading has an indent, and only when its page is drawn" {
+  groups = [Group { heading: "  x", first: 0, last: 0 }]
+  table = Table {
+    title: "  x",
+    corner: "  x",
+    columns: [Column { heading: "  x" }],
+    rows: [Row { heading: "  y", cells: ["  x"] }],
+    column_groups: groups,
+    row_groups: groups,
+  }
+
+  page = annotate(table, [])[0]
+  expect page.to_text() == "x\n       x\n       -\nx      x\n-----  -\nx\n    y  x\n"
+  expect page.to_html().text().count(">  x<") == 6
+
+  heading = page.rows[0].heading
+  expect heading.text == "  y" and heading.to_text() == "y" and heading.to_html().text() == "  y"
 }
