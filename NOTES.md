@@ -2,6 +2,7 @@
 
 ## Open questions
 - Should every page of a table get direction marks if one of them does? The ticket allows them only on a page whose table has a right-to-left script, which I took to mean that page's own rows and headings. So in a right-to-left document, a page with only English and the digits 0 to 9 gets none, and its headings run from the left while a line of bare figures runs from the right. Rule 16 holds for such a page only if it's set left to right.
+- Should text set a group's heading apart from a row that has a heading and only blank cells? If such a row is in no group and the caller indents the rows after it by two spaces, they're drawn just as a group and its rows would be. Real groups still show just which rows they cover (rule 17), but a marker on that row's heading could seem to cover the indented rows too. The ticket fixes how both are drawn, so I added nothing to tell them apart.
 
 ## What must always hold
 1. A note's markers cover exactly the cells that I attached it to, however I spaced it.
@@ -48,10 +49,11 @@
 - Text is judged in the order that it's read. The page's direction is the caller's to set.
 - In text, if a page's table has a character of a right-to-left script, its columns follow the page's direction, and so do the markers after each text. Each text takes its own direction from its first letter, or runs from the left if it has none.
 - Only such a page gets direction marks, which take no width and end within their line. A script's digits and signs count, and so does the title, but not the notes, other pages or the caller's own marks. HTML, the block of notes and a text that's drawn alone never get any.
-- In text, markers are in brackets, whitespace in a cell or a note becomes single spaces, control characters become U+FFFD, and the caller's marks that change the direction of text are left out. Long lines aren't wrapped.
+- In text, markers are in brackets, whitespace becomes single spaces between words and is dropped at a text's ends (except for a row's indent), control characters become U+FFFD, and the caller's marks that change the direction of text are left out. Long lines aren't wrapped.
 - In text, a group of columns has its heading at its left edge, over dashes as wide as the group. If the heading and its markers don't fit, the group's last column widens, and keeps its alignment.
 - In text, a group of rows has its heading on a line of its own, which widens no column, and its rows' headings are indented by two spaces. An empty line comes before a row in no group that follows a group on the same page.
 - In text, a row that's in a group and has a blank heading is drawn with "|" in its place, after the group's indent. The bar never carries a marker, and isn't in the page's data or its HTML.
+- The spaces and no-break spaces (U+00A0) that start a row's heading are its indent. Any other character ends it, and a blank heading has none. In text each is a space, after any group's indent, and counts towards the column's width. In HTML each is a no-break space. A heading that's drawn alone, and every other text, has no indent.
 - In HTML, a group of columns is one heading that spans them, and a group of rows is a body that starts with a heading across the table. To show what each covers with no style sheet, a page that has groups has borders, and an empty row wherever the text has its empty line after a group.
 - A browser lets a heading span 1,000 columns at most, so in HTML a wider group repeats its heading for each 1,000.
 - In HTML, control characters other than whitespace become U+FFFD, and a right-to-left override (U+202E) is left out. Other direction marks are kept.

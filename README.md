@@ -144,6 +144,7 @@ Norway      4.1    3.7[a]
 | `group.to_text()`, `group.to_html()` | Draw the heading of one of a page's groups, with its markers and any " (continued)". |
 
 - **Rows and columns** count from 0, without their own or their groups' headings. A page break is the row that starts a new page.
+- **To indent a row,** as for "of which", start its heading with spaces or no-break spaces. `page.to_text()` and `page.to_html()` both keep them. An indent only changes how the row looks, so a note on the row above doesn't cover it.
 - **Styles** are `:numbers` (1, 2), `:letters` (a to z, then aa) and `:symbols` (`* † ‡ § ‖ ¶`, then doubled). List those that you allow, best first. The default is `[:numbers, :letters]`. A note with no letter of its own takes the first one that's safe everywhere that it's marked.
 - **Text counts as a number** if it has a digit anywhere, in any script, as "180 km/h", "2024 GDP" and "5 users" do. Text with no digit, such as "XII", "十二" or "Area (km)", can still take a numeric marker. If that would mislead, leave `:numbers` out of the styles.
 - **A symbol that's in the table's own text** is never a marker, alone or repeated, so a table with "0.05*" starts at †. That text is the title, the corner, the headings (groups' too) and the cells, on any page, but not the notes. If it has all six, symbols aren't safe for any note. Numbers and letters aren't skipped for being in that text, so your own "[1]" or "x¹" can still look like a marker.
@@ -187,7 +188,7 @@ These are proved too:
 - **They cover the calls that return.** Indexes and arithmetic that aren't proved safe are checked at run time, and so is that each note has a place and each marker has a note. Drawing a `Page` that you've edited panics if a heading is left without its cells or its alignment, or a group without its columns or rows.
 
 ## What's only tested
-- The text and the HTML. Random pages, and a small table with every mix of blank headings, are drawn both ways and read back, and each text, marker and footnote has to be in its place. Random pages with groups are read back too, and each cell has to be seen under just its own groups, in text even if rows or their headings are blank. Examples check the layout, and generated text checks the escaping, the spacing and the control characters.
+- The text and the HTML. Random pages, and a small table with every mix of blank headings, are drawn both ways and read back, and each text, marker and footnote has to be in its place. Random pages with groups are read back too, and each cell has to be seen under just its own groups, in text even if rows or their headings are blank. Random indents have to be drawn both ways. Examples check the layout, and generated text checks the escaping, the spacing and the control characters.
 - That right-to-left text stays in its column. Random pages are laid out in both directions by a model of Unicode's rules, and each text and marker has to be seen where it's written.
 - That notes which start at the same place keep your order, and that markers and footnotes are listed as numbers, then letters, then symbols.
 - Which `Refusal` you get, what it names, and its words.

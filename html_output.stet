@@ -112,7 +112,7 @@ fn Page.body_html(self, run: Run, has_row_headings: Bool) -> Html {
 fn Page.row_html(self, row: MarkedRow, has_row_headings: Bool) -> Html {
   var cells = List<Html>()
   if has_row_headings {
-    cells.push("<th scope=\"row\" align=\"left\">{row.heading.to_html()}</th>")
+    cells.push("<th scope=\"row\" align=\"left\">{row.heading_html()}</th>")
   }
 
   for column, cell in row.cells {
@@ -120,6 +120,12 @@ fn Page.row_html(self, row: MarkedRow, has_row_headings: Bool) -> Html {
   }
 
   "<tr>{cells}</tr>\n"
+}
+
+// A browser would drop an indent of plain spaces.
+fn MarkedRow.heading_html(self) -> Html {
+  (indent, rest) = @split_indent()
+  Marked { text: "\u{a0}".repeat(indent) + rest, markers: @heading.markers }.to_html()
 }
 
 const right_to_left_override: Char = '\u{202e}'

@@ -39,6 +39,14 @@ fn Page.has_column_headings(self) -> Bool {
   not looks_blank(@corner) or @headings.any(heading => not looks_blank(heading.text))
 }
 
+// Returns how many spaces and no-break spaces indent the row's heading, and the text after them.
+fn MarkedRow.split_indent(self) -> (Int, Str) {
+  if looks_blank(@heading.text) { return (0, @heading.text) }
+
+  (indent, rest) = unicode.split_prefix_where(@heading.text, char => char is ' ' | '\u{a0}')
+  (indent.char_count(), rest)
+}
+
 // The commas keep the markers 1 and 2 from being read as 12.
 fn Marked.marker_list(self) -> Text { @markers.map(marker => marker.text()).join(",") }
 

@@ -63,6 +63,7 @@ fn Page.table_text(self) -> Text {
 fn Page.draw_row_headings(self, isolates: Bool) -> DrawnColumn {
   corner = Marked { text: @corner, markers: [] }
   var column = draw_column(corner, @rows.map(row => row.heading), :left, isolates)
+  for at, row in @rows { column.lines[heading_lines + at].shift(row.split_indent().0) }
   for group in @row_groups {
     for row in group.on_page.first..=group.on_page.last {
       edit piece = column.lines[heading_lines + row]
