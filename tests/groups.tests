@@ -1,9 +1,26 @@
 // Which groups a table may have, and what its pages say of them.
-import tablenotes { Cell, Group, MarkedGroup, Note, Span, Table, annotate }
+import tablenotes { Axis, Cell, Column, Group, MarkedGroup, Note, Row, Span, Table, annotate }
 import ./jobless { jobless }
 
 fn refusal_text(table: Table) -> Text {
   _ = annotate(table, []) catch refusal { return refusal.text() }
+  "not refused"
+}
+
+fn group_cells(table: Table, axis: Axis, position: Int) -> List<Cell> {
+  match axis {
+    :columns => table.column_group_cells(position)
+    :rows => table.row_group_cells(position)
+  }
+}
+
+fn refusal_of_note(table: Table, axis: Axis, position: Int) -> Text {
+  _ = annotate(table, [
+    Note { text: "x", cells: group_cells(table, axis, position) },
+  ]) catch refusal {
+    return refusal.text()
+  }
+
   "not refused"
 }
 
@@ -18,6 +35,19 @@ test "a note on a group that isn't there is refused, and not dropped" {
   position = each(-1, 2, Int.max_value())
   cells = each(table.column_group_cells(position), table.row_group_cells(position))
   expect annotate(table, [Note { text: "x", cells }]) fails :cell_outside_table(0, _)
+}
+
+test "the refusal of a group that isn't there names that group" {
+  table = Table {
+    columns: [Column { heading: "A" }, Column { heading: "B" }],
+    rows: List.filled(4, Row { cells: ["1", "2"] }),
+    row_groups: [Group { heading: "Nordic", first: 0, last: 2 }],
+  }
+
+  expect refusal_of_note(table, :rows, 3) == "the table has no row group 3"
+  expect refusal_of_note(table, :rows, -1) == "the table has no row group -1"
+  expect refusal_of_note(table, :columns, 0) == "the table has no column group 0"
+  expect table.row_group_cells(0).size == 6
 }
 
 test "groups that overlap are refused, and both are named" {
