@@ -27,6 +27,7 @@ fn Table.groups(self, axis: Axis) -> [Group] {
 // Lists the cells of the group at this position in `column_groups`, column by column. If there's no
 // such group, `annotate` refuses them.
 pub fn Table.column_group_cells(self, position: Int) -> List<Cell> {
+  claim succeeds == (0 <= position < @column_groups.size)
   claim if @column_groups.get(position) is some(group) {
     every cell: Cell {
       result.has(cell) == (@has_cell(cell) and group.span().has(cell.column))
@@ -49,6 +50,7 @@ pub fn Table.column_group_cells(self, position: Int) -> List<Cell> {
 // Lists the cells of the group at this position in `row_groups`, row by row. If there's no such
 // group, `annotate` refuses them.
 pub fn Table.row_group_cells(self, position: Int) -> List<Cell> {
+  claim succeeds == (0 <= position < @row_groups.size)
   claim if @row_groups.get(position) is some(group) {
     every cell: Cell {
       result.has(cell) == (@has_cell(cell) and group.span().has(cell.row))
