@@ -137,7 +137,7 @@ Norway      4.1    3.7[a]
 |-|-|
 | `annotate(table, notes, page_breaks, styles)` | Returns the pages. The last two arguments are optional. |
 | `table.row_cells(row)`, `column_cells(column)`, `all_cells()` | List cells for a note. |
-| `table.row_group_cells(position)`, `column_group_cells(position)` | List the cells of the group at that position in `row_groups` or `column_groups`. |
+| `table.row_group_cells(position)`, `column_group_cells(position)` | List the cells of the group at that position in `row_groups` or `column_groups`. If there's none, they fail with a `Refusal` that names it. |
 | `page.to_text()`, `page.to_html()` | Draw the page's table and its notes. |
 | `page.notes_text()`, `page.notes_html()` | Draw the notes alone. |
 | `marked.to_text()`, `marked.to_html()` | Draw one title, heading or cell with its markers, for a layout of your own. They're in `page.title`, `page.headings` and `page.rows`, and the notes are in `page.footnotes`. |
@@ -178,7 +178,7 @@ What a page has:
 These are proved too:
 - `annotate` refuses just the input that's listed under "The calls". So a note never lacks a style if you allow letters, or if you allow symbols and the table lacks one of them.
 - No two markers are spelled alike. None is empty or has a comma, and only numeric ones have the digits 0 to 9.
-- `row_cells`, `column_cells` and `all_cells` list just the cells of that row, column or table, once each. `row_group_cells` and `column_group_cells` list just the table's cells that are in that group.
+- `row_cells`, `column_cells` and `all_cells` list just the cells of that row, column or table, once each. `row_group_cells` and `column_group_cells` list just the table's cells that are in that group, and fail just when there's no such group.
 - A title or a heading that has a marker is never judged blank, which would leave it out of the drawing.
 
 ## Where the proofs stop
@@ -192,7 +192,7 @@ These are proved too:
 - That right-to-left text stays in its column. Random pages are laid out in both directions by a model of Unicode's rules, and each text and marker has to be seen where it's written.
 - That notes which start at the same place keep your order, and that markers and footnotes are listed as numbers, then letters, then symbols.
 - Which `Refusal` you get, what it names, and its words.
-- That `all_cells` goes row by row, that a group's cells are listed in order and once each, and that a note on a group that isn't there is refused.
+- That `all_cells` goes row by row, and that a group's cells are listed in order and once each.
 - That the work of marking grows in step with the table and its notes, even with a group for every two rows, and the memory for `to_text` with the text that it returns.
 
 A table of a million cells and 100,000 notes is marked, and drawn both ways, in about half a second. So is one with 50,000 groups that each have a note.

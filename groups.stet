@@ -24,17 +24,17 @@ fn Table.groups(self, axis: Axis) -> [Group] {
   }
 }
 
-// Lists the cells of the group at this position in `column_groups`, column by column. If there's no
-// such group, `annotate` refuses them.
-pub fn Table.column_group_cells(self, position: Int) -> List<Cell> {
+// Lists the cells of the group at this position in `column_groups`, column by column, or fails if
+// there's no such group.
+pub fn Table.column_group_cells(self, position: Int) -> List<Cell> fails Refusal {
   claim succeeds == (0 <= position < @column_groups.size)
-  claim if @column_groups.get(position) is some(group) {
+  claim if succeeds and @column_groups.get(position) is some(group) {
     every cell: Cell {
       result.has(cell) == (@has_cell(cell) and group.span().has(cell.column))
     }
   }
 
-  group = @column_groups.get(position) else return @column_cells(-1)
+  group = @column_groups.get(position) else fail Refusal.no_such_group(:columns, position)
   var cells = List<Cell>()
   for column in max(group.first, 0)..min(group.last, @columns.size - 1) + 1 {
     invariant every cell: Cell {
@@ -47,17 +47,17 @@ pub fn Table.column_group_cells(self, position: Int) -> List<Cell> {
   cells
 }
 
-// Lists the cells of the group at this position in `row_groups`, row by row. If there's no such
-// group, `annotate` refuses them.
-pub fn Table.row_group_cells(self, position: Int) -> List<Cell> {
+// Lists the cells of the group at this position in `row_groups`, row by row, or fails if there's no
+// such group.
+pub fn Table.row_group_cells(self, position: Int) -> List<Cell> fails Refusal {
   claim succeeds == (0 <= position < @row_groups.size)
-  claim if @row_groups.get(position) is some(group) {
+  claim if succeeds and @row_groups.get(position) is some(group) {
     every cell: Cell {
       result.has(cell) == (@has_cell(cell) and group.span().has(cell.row))
     }
   }
 
-  group = @row_groups.get(position) else return @row_cells(-1)
+  group = @row_groups.get(position) else fail Refusal.no_such_group(:rows, position)
   var cells = List<Cell>()
   for row in max(group.first, 0)..min(group.last, @rows.size - 1) + 1 {
     invariant every cell: Cell {

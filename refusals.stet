@@ -1,4 +1,4 @@
-// Why a table can't be annotated.
+// Why a table can't be annotated, or a group's cells can't be listed.
 
 part of tablenotes
 
@@ -6,6 +6,7 @@ part of tablenotes
 pub type Refusal =
   | uneven_row(Int)
   | bad_group(GroupName, GroupFault)
+  | no_such_group(Axis, Int)
   | break_outside_table(Int)
   | blank_note(Int)
   | cell_outside_table(Int, Cell)
@@ -30,6 +31,7 @@ pub Refusal is Shown {
       :bad_group(group, :covers_nothing) => "{group} covers nothing"
       :bad_group(group, :outside_table) => "{group} reaches outside the table"
       :bad_group(group, :overlaps(other)) => "{group} overlaps {other}"
+      :no_such_group(axis, position) => "the table has no {axis.noun} group {position}"
       :break_outside_table(row) => "the page break at row {row} is outside the table"
       :blank_note(note) => "note {note} has no text"
       :cell_outside_table(note, cell) => "note {note} is on {Place.cell(cell)}, outside the table"

@@ -1,5 +1,5 @@
 // Which groups a table may have, and what its pages say of them.
-import tablenotes { Axis, Cell, Column, Group, MarkedGroup, Note, Row, Span, Table, annotate }
+import tablenotes { Cell, Column, Group, MarkedGroup, Note, Refusal, Row, Span, Table, annotate }
 import ./jobless { jobless }
 
 fn refusal_text(table: Table) -> Text {
@@ -7,20 +7,8 @@ fn refusal_text(table: Table) -> Text {
   "not refused"
 }
 
-fn group_cells(table: Table, axis: Axis, position: Int) -> List<Cell> {
-  match axis {
-    :columns => table.column_group_cells(position)
-    :rows => table.row_group_cells(position)
-  }
-}
-
-fn refusal_of_note(table: Table, axis: Axis, position: Int) -> Text {
-  _ = annotate(table, [
-    Note { text: "x", cells: group_cells(table, axis, position) },
-  ]) catch refusal {
-    return refusal.text()
-  }
-
+fn refusal_of(list_cells: fn() -> List<Cell> fails Refusal) -> Text {
+  _ = list_cells() catch refusal { return refusal.text() }
   "not refused"
 }
 
@@ -30,11 +18,11 @@ test "a group's cells are those of its columns or its rows" {
   expect table.row_group_cells(0) == table.row_cells(0) + table.row_cells(1)
 }
 
-test "a note on a group that isn't there is refused, and not dropped" {
-  table = jobless()
+test "asking for the cells of a group that isn't there is refused, even in an empty table" {
+  table = each(jobless(), Table { columns: [], rows: [] })
   position = each(-1, 2, Int.max_value())
-  cells = each(table.column_group_cells(position), table.row_group_cells(position))
-  expect annotate(table, [Note { text: "x", cells }]) fails :cell_outside_table(0, _)
+  expect table.column_group_cells(position) fails :no_such_group(:columns, _)
+  expect table.row_group_cells(position) fails :no_such_group(:rows, _)
 }
 
 test "the refusal of a group that isn't there names that group" {
@@ -44,9 +32,9 @@ test "the refusal of a group that isn't there names that group" {
     row_groups: [Group { heading: "Nordic", first: 0, last: 2 }],
   }
 
-  expect refusal_of_note(table, :rows, 3) == "the table has no row group 3"
-  expect refusal_of_note(table, :rows, -1) == "the table has no row group -1"
-  expect refusal_of_note(table, :columns, 0) == "the table has no column group 0"
+  expect refusal_of(() => table.row_group_cells(3)) == "the table has no row group 3"
+  expect refusal_of(() => table.row_group_cells(-1)) == "the table has no row group -1"
+  expect refusal_of(() => table.column_group_cells(0)) == "the table has no column group 0"
   expect table.row_group_cells(0).size == 6
 }
 
