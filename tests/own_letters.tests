@@ -1,5 +1,5 @@
 // Notes that have letters of their own, and what a reader should see.
-import tablenotes { Cell, Group, Note, Page, Table, annotate }
+import tablenotes { Cell, Column, Group, Note, Page, Row, Table, annotate }
 import ./jobless { jobless }
 
 fn nordic() -> Table {
@@ -188,4 +188,24 @@ test "two notes that have the same letter are refused, even on different pages" 
   expect refusal_of(notes)
     == "the notes \"Provisional.\" and \"Projected.\" both have the letter \"p\""
   expect annotate(nordic(), notes, [1]) fails :shared_letter("Provisional.", "Projected.", "p")
+}
+
+test "with no styles, the refusal names the first note in reading order that has no letter" {
+  table = Table {
+    columns: [Column { heading: "A" }, Column { heading: "B" }],
+    rows: [Row { heading: "x", cells: ["10", "b"] }, Row { heading: "y", cells: ["c", "d"] }],
+  }
+
+  notes = [
+    Note { text: "Late.", cells: [at(1, 1)] },
+    Note { text: "Provisional.", cells: [at(0, 0)], letter: "p" },
+    Note { text: "Rounded.", cells: [at(0, 1)] },
+  ]
+
+  expect marked_texts(annotate(table, notes[1..2], styles: [])[0]) == ["10[p]"]
+  expect annotate(table, notes, styles: []) fails _
+  _ = annotate(table, notes, styles: []) catch refusal {
+    expect refusal.text()
+      == "the note \"Rounded.\" needs a letter or a style, since no marker style is available"
+  }
 }
