@@ -366,6 +366,33 @@ test "numbers alone are refused only where a second style would have been used" 
   }
 }
 
+fn refusal_text(table: Table, notes: [Note], styles: [Style]) -> Text? {
+  _ = annotate(table, notes, [], styles) catch refusal { return refusal.text() }
+  none
+}
+
+// The notes that lack a style are those that would be handed a letter as a last resort.
+test "whatever the styles, a refusal names the first note in reading order that lacks one" (
+  _run: u8,
+) {
+  table = with_random_groups(random_table())
+  notes = with_random_letters(List.filled_by(Sim.below(6), _ => random_note(table)))
+  styles = Style.all.filter(style => style != :letters and Sim.below(2) == 0)
+  page = annotate(table, notes, [], styles + [:letters])[0]
+  lacking = spots(page)
+    .flat_map(spot => spot.marked.markers)
+    .filter(marker => marker.style == :letters)
+    .map(marker => explanation(page, marker))
+    .first_where(text => own_letter(notes, text) is none)
+
+  refusal = refusal_text(table, notes, styles)
+  if lacking is some(text) {
+    expect refusal is some(words) and words.starts_with("the note \"{text}\" needs ")
+  } else {
+    expect refusal is none
+  }
+}
+
 test "the rules hold for every set of cells in a table of three by three" {
   table = Table {
     title: each("", "word"),
