@@ -28,7 +28,7 @@
 - A blank cell counts as a number if the nearest text to its left does.
 - Text is blank if it has only spaces and invisible characters. Other control characters are drawn, so they aren't blank.
 - A column or a group is whole only across the whole table, so its heading reads the same on every page. A note on just one page's part of it stays on its rows or cells.
-- A note that has no letter of its own and no safe style is refused. It's never given a style that wasn't offered, or moved to a narrower place.
+- A note that has no letter of its own and no safe style is refused, and the refusal names the first such note in reading order. It's never given a style that wasn't offered, or moved to a narrower place.
 - A note's own letter is exactly one of a to z, so an empty text, "aa" and " p" are refused, even on a note with no cells. It's used whatever the styles are, even if there are none.
 - Two different notes with the same letter are refused, even on different pages.
 - A note that's listed several times needs its letter just once, and is refused if it has two different ones.

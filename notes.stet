@@ -305,7 +305,7 @@ fn choose_style(
 
   claim if succeeds { best == result } else { best is none }
 
-  if styles.is_empty() { fail Refusal.no_styles }
+  if styles.is_empty() { fail Refusal.no_styles(note.text) }
 
   hazard = note.places.keys().first_where(place => numbers.follows_number(place))
   for style in styles {

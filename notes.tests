@@ -74,5 +74,5 @@ test "a cell outside the table is refused" {
 
 test "a note needs a text and a style" {
   expect legend(wordy_table(2, 2), [note(" \n", [at(0, 0)])]) fails :blank_note(0)
-  expect legend(wordy_table(2, 2), [note("x", [at(0, 0)])], []) fails :no_styles
+  expect legend(wordy_table(2, 2), [note("x", [at(0, 0)])], []) fails :no_styles("x")
 }

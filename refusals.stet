@@ -16,7 +16,8 @@ pub type Refusal =
   | two_letters(Text, Text, Text)
   // These two notes both have this letter.
   | shared_letter(Text, Text, Text)
-  | no_styles
+  // There are no styles, and this note has no letter of its own.
+  | no_styles(Text)
   // Numbers are the only style, and this note has to be marked at a place that follows a number.
   | would_be_exponent(Text, Place)
   // The table's own text has every symbol, and none of the other styles is safe for this note. If
@@ -40,7 +41,8 @@ pub Refusal is Shown {
         "the note \"{note}\" has two letters, \"{first}\" and \"{second}\""
       :shared_letter(first, second, letter) =>
         "the notes \"{first}\" and \"{second}\" both have the letter \"{letter}\""
-      :no_styles => "no marker style is available"
+      :no_styles(note) =>
+        "the note \"{note}\" needs a letter or a style, since no marker style is available"
       :would_be_exponent(note, place) => "the note \"{note}\" needs letters or symbols, since a numeric marker on {place} could be read as an exponent"
       :no_free_symbol(note, none) => "the note \"{note}\" needs numbers or letters, since every symbol is already in the table's own text"
       :no_free_symbol(note, some(place)) => "the note \"{note}\" needs letters, since every symbol is already in the table's own text, and a numeric marker on {place} could be read as an exponent"

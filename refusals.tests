@@ -15,7 +15,8 @@ test "a refusal says what to mend" {
   expect Refusal.uneven_row(3).text() == "row 3 doesn't have one cell for each column"
   expect Refusal.break_outside_table(-1).text() == "the page break at row -1 is outside the table"
   expect Refusal.blank_note(4).text() == "note 4 has no text"
-  expect Refusal.no_styles.text() == "no marker style is available"
+  expect Refusal.no_styles("Late.").text()
+    == "the note \"Late.\" needs a letter or a style, since no marker style is available"
   expect Place.group(:rows, Span { first: 3, last: 3 }).text()
     == "the heading of the group of row 3"
   expect Place.title.text() == "the title" and Place.row(5).text() == "the heading of row 5"

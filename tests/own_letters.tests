@@ -107,7 +107,7 @@ test "a note that has its own letter needs no style, but the others still do" {
   expect marked_texts(annotate(nordic(), notes[..3], styles: [:numbers])[0])
     == ["2025[p]", "Nordic[1]", "5.3[e]"]
   expect marked_texts(annotate(nordic(), notes[..2], styles: [])[0]) == ["2025[p]", "5.3[e]"]
-  expect annotate(nordic(), notes[..3], styles: []) fails :no_styles
+  expect annotate(nordic(), notes[..3], styles: []) fails :no_styles("Ages 15 to 74.")
 }
 
 test "a note has its own letter even where a number would be safe" {
@@ -203,7 +203,7 @@ test "with no styles, the refusal names the first note in reading order that has
   ]
 
   expect marked_texts(annotate(table, notes[1..2], styles: [])[0]) == ["10[p]"]
-  expect annotate(table, notes, styles: []) fails _
+  expect annotate(table, notes, styles: []) fails :no_styles("Rounded.")
   _ = annotate(table, notes, styles: []) catch refusal {
     expect refusal.text()
       == "the note \"Rounded.\" needs a letter or a style, since no marker style is available"
