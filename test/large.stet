@@ -74,6 +74,22 @@ fn check_letters(rows: Size, columns: Size) {
   if page.to_html().text().count("<sup>p</sup>") != 2 { panic("the HTML is wrong") }
 }
 
+// Groups every two rows, indents the first, leaves the second with no heading, and gives it Arabic
+// digits.
+fn check_row_headings(rows: Size, columns: Size) {
+  var table = Table { ..figures(rows, columns), row_groups: pairs(rows) }
+  for row in 0..rows by 2 {
+    table.rows[row].heading = " \u{a0}Item"
+    table.rows[row + 1] = Row { cells: List.filled(columns, Text("\u{661}\u{662}")) }
+  }
+
+  page = tablenotes.annotate(table, [])[0]
+  text = page.to_text()
+  if text.count("\n    \u{2068}Item\u{2069}") != rows / 2 { panic("the indents are wrong") }
+  if text.count("\n  \u{2068}|\u{2069}") != rows / 2 { panic("the bars are wrong") }
+  if page.to_html().text().count(">\u{a0}\u{a0}Item<") != rows / 2 { panic("the HTML is wrong") }
+}
+
 fn main() {
   check_size(rows: 100_000, columns: 10, page_size: 50)
   check_size(rows: 100_000, columns: 10, page_size: 100_000)
@@ -82,4 +98,6 @@ fn main() {
   check_groups(rows: 100_000, columns: 10, page_size: 100_000)
   check_groups(rows: 10, columns: 100_000, page_size: 10)
   check_letters(rows: 100_000, columns: 10)
+  check_row_headings(rows: 100_000, columns: 10)
+  check_row_headings(rows: 10, columns: 100_000)
 }
