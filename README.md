@@ -149,7 +149,7 @@ Norway      4.1    3.7[a]
 - **Text counts as a number** if it has a digit anywhere, in any script, as "180 km/h", "2024 GDP" and "5 users" do. Text with no digit, such as "XII", "十二" or "Area (km)", can still take a numeric marker. If that would mislead, leave `:numbers` out of the styles.
 - **A symbol that's in the table's own text** is never a marker, alone or repeated, so a table with "0.05*" starts at †. That text is the title, the corner, the headings (groups' too) and the cells, on any page, but not the notes. If it has all six, symbols aren't safe for any note. Numbers and letters aren't skipped for being in that text, so your own "[1]" or "x¹" can still look like a marker.
 - **Notes with the same text** are one note, so you can attach a caveat one value at a time. Whitespace at the ends is ignored, and each run of it inside counts as one space, including tabs, line breaks and no-break spaces. The first of them in your list that's on any cell gives the footnote its text, just as you wrote it, and its turn among notes that start at the same place. Any other difference, such as capitals, invisible characters or how an accent is encoded, makes two notes.
-- **Right-to-left text** needs its HTML inside an element with `dir="rtl"`, or a marker may be shown beside a number that starts its cell. In `page.to_text()`, a page whose table has such text gets invisible isolates (U+2068 and U+2069), which keep each cell and its markers in their own column, whichever direction you give the page. Other pages get none, so set those left to right.
+- **Right-to-left text** needs its HTML inside an element with `dir="rtl"`, or a marker may be shown beside a number that starts its cell. In `page.to_text()`, a page whose table has such text gets invisible direction marks (U+2068, U+2069 and U+200E), which keep each cell and its markers in their own column, whichever direction you give the page. Other pages get none, so set those left to right.
 - **`annotate` fails** with a `Refusal` if a row has the wrong number of cells, a note is blank, or a cell or a page break is outside the table. It fails if a group has a blank heading, covers nothing, reaches outside the table or overlaps another of its kind. It fails if a letter isn't one of a to z, even on a note that has no cells, if a note has two different letters, or if two notes have the same one. It also fails if a note has no letter of its own and no style that it can use, as when there are no styles, numbers are the only style and its marker would follow a number, or symbols are the only style and the table has all six. The refusal names the first such note in reading order.
 
 NOTES.md has the finer rules, such as what counts as a digit.

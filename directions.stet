@@ -35,5 +35,10 @@ table is_right_to_left(char: Char) -> Bool {
 // So if all of a line's texts are in isolates, they follow one another in the direction of the
 // caller's page.
 fn isolate_if(isolates: Bool, take text: Text) -> Text {
-  if isolates and not text.is_empty() { "\u{2068}{text}\u{2069}" } else { text }
+  if not isolates or text.is_empty() { return text }
+
+  // By Unicode's rules the left-to-right mark changes nothing. Without it, FriBidi takes a figure's
+  // direction from another cell, and may show "-3.2" as "3.2-".
+  mark = if has_right_to_left(text) { "" } else { "\u{200e}" }
+  "\u{2068}{mark}{text}\u{2069}"
 }

@@ -85,8 +85,8 @@ fn check_row_headings(rows: Size, columns: Size) {
 
   page = tablenotes.annotate(table, [])[0]
   text = page.to_text()
-  if text.count("\n    \u{2068}Item\u{2069}") != rows / 2 { panic("the indents are wrong") }
-  if text.count("\n  \u{2068}|\u{2069}") != rows / 2 { panic("the bars are wrong") }
+  if text.count("\n    \u{2068}\u{200e}Item\u{2069}") != rows / 2 { panic("the indents are wrong") }
+  if text.count("\n  \u{2068}\u{200e}|\u{2069}") != rows / 2 { panic("the bars are wrong") }
   if page.to_html().text().count(">\u{a0}\u{a0}Item<") != rows / 2 { panic("the HTML is wrong") }
 }
 

@@ -77,6 +77,10 @@ test "Arabic digits stay under their own headings" {
     == "       Men  Women\n-----  ---  -----\nEgypt  12   34\n"
 }
 
+test "a viewer isn't left to guess the direction of a figure beside an Arabic name" {
+  expect men_and_women("-3.2", egypt).to_text().contains("\u{2068}\u{200e}-3.2\u{2069}")
+}
+
 const english: List<Text> = [
   "word",
   "two words",
