@@ -154,6 +154,12 @@ Norway      4.1    3.7[a]
 
 NOTES.md has the finer rules, such as what counts as a digit.
 
+## Limits
+- **Direction marks go page by page.** In text, a page with no right-to-left script gets none, even if another page of its table does, so it has to be set left to right.
+- **In HTML, a numeric marker on right-to-left text may be shown beside the next cell's figure,** where it could be read as an exponent. That was worked out, and hasn't been seen in a browser. To be safe, leave `:numbers` out of the styles for such a table.
+- **A row can look like a group and not be one.** In text, a row with a heading and only blank cells, followed by indented rows, looks like a group. A note on that row doesn't cover the indented rows, so a note that's meant for them needs a real group.
+- **Removing or reordering a `Page`'s rows can put a row under the wrong group and its note,** with no panic. Change the `Table` instead, and call `annotate` again.
+
 ## What's proved
 These hold for the pages that `annotate` returns, whatever it's given. NOTES.md says what "digit", "blank" and "reading order" mean, and promises.stet has the exact claims.
 
