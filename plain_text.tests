@@ -135,3 +135,28 @@ test "groups are drawn even if every other heading is blank" {
   expect annotate(bare, [])[0].to_text()
     == "     Left\n     ----\nTop\n  |  x     y\n\n     x     y\n"
 }
+
+test "a group's last column widens by its own alignment, and not by that of the first" {
+  table = Table {
+    columns: [
+      Column { heading: "A", align: :right },
+      Column { heading: "B" },
+      Column { heading: "C" },
+      Column { heading: "D", align: :right },
+    ],
+    rows: [Row { heading: "x", cells: ["1", "a", "b", "2"] }],
+    column_groups: [
+      Group { heading: "Long heading", first: 0, last: 1 },
+      Group { heading: "Also long", first: 2, last: 3 },
+    ],
+  }
+
+  expect annotate(table, [])[0].to_text() == """
+       Long heading  Also long
+       ------------  ---------
+       A  B          C       D
+    -  -  ---------  -  ------
+    x  1  a          b       2
+
+    """
+}

@@ -59,3 +59,26 @@ test "a row with too few or too many cells is refused" {
   plans.rows[1].cells = List.filled(each(0, 1, 3), Text("yes"))
   expect annotate(plans, []) fails :uneven_row(1)
 }
+
+test "several mistakes are refused in turn: rows, groups, page breaks and then notes" {
+  var table = Table {
+    columns: [Column { heading: "A" }, Column { heading: "B" }],
+    rows: [Row { heading: "x", cells: ["a"] }],
+    column_groups: [Group { heading: "Wide", first: 0, last: 2 }],
+    row_groups: [Group { heading: "Tall", first: 0, last: 1 }],
+  }
+
+  notes = [note(" ", [at(0, 0)])]
+  expect refusal_of(table, notes, [5])?.text() == "row 0 doesn't have one cell for each column"
+
+  table.rows[0].cells.push("b")
+  expect refusal_of(table, notes, [5])?.text()
+    == `column group 0 ("Wide") reaches outside the table`
+
+  table.column_groups[0].last = 1
+  expect refusal_of(table, notes, [5])?.text() == `row group 0 ("Tall") reaches outside the table`
+
+  table.row_groups[0].last = 0
+  expect refusal_of(table, notes, [5])?.text() == "the page break at row 5 is outside the table"
+  expect refusal_of(table, notes)?.text() == "note 0 has no text"
+}

@@ -159,6 +159,26 @@ test "a note on one of two groups with the same heading isn't on the other" {
   expect page.row_groups.map(group => group.to_text()) == ["Nordic[1]", "Nordic"]
 }
 
+test "a note on a group that has no cells is left out, and the group is still drawn" {
+  table = Table {
+    title: "Jobless",
+    columns: [Column { heading: "Men" }, Column { heading: "Women" }],
+    rows: [],
+    column_groups: [Group { heading: "2025", first: 0, last: 1 }],
+  }
+
+  pages = annotate(table, [Note { text: "Draft.", cells: table.column_group_cells(0) }])
+  expect pages.size == 1 and pages[0].footnotes.is_empty()
+  expect pages[0].to_text() == """
+    Jobless
+    2025
+    ----------
+    Men  Women
+    ---  -----
+
+    """
+}
+
 test "in HTML, a group's markers are its heading's superscript" {
   var table = jobless()
   table.row_groups[1].heading = "<b>Baltic & co"

@@ -227,6 +227,22 @@ test "a note's script, and the caller's own marks, don't give a page direction m
   expect not has_marks(annotate(table, [Note { text: egypt, cells: table.all_cells() }])[0])
 }
 
+test "direction marks go page by page" {
+  table = Table {
+    columns: [Column { heading: "Men" }],
+    rows: [Row { heading: "Norway", cells: ["4.2"] }, Row { heading: egypt, cells: ["4.9"] }],
+  }
+
+  pages = annotate(table, [], [1])
+  expect not has_marks(pages[0])
+  expect pages[1].to_text() == """
+         \u{2068}\u{200e}Men\u{2069}
+    ---  ---
+    \u{2068}{egypt}\u{2069}  \u{2068}\u{200e}4.9\u{2069}
+
+    """
+}
+
 const right_to_left_scripts = """
   Adlm Arab Armi Avst Chrs Cprt Elym Gara Hatr Hebr Hung Khar Lydi Mand Mani Mend Merc Mero Narb Nbat
   Nkoo Orkh Ougr Palm Phli Phlp Phnx Prti Rohg Samr Sarb Sidt Sogd Sogo Syrc Thaa Yezi

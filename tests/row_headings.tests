@@ -1,6 +1,6 @@
 // How a row's heading is drawn when it's blank and in a group, or when the caller indented it.
 import sim
-import tablenotes { Column, Group, Marked, Note, Page, Row, Table, annotate }
+import tablenotes { Column, Group, Marked, Marker, Note, Page, Row, Table, annotate }
 import ./random_tables { random_breaks, random_note, random_table, with_random_groups }
 import ./viewer { without_marks }
 
@@ -211,4 +211,64 @@ test "only a row's heading has an indent, and only when its page is drawn" {
 
   heading = page.rows[0].heading
   expect heading.text == "  y" and heading.to_text() == "y" and heading.to_html().text() == "  y"
+}
+
+test "a continued group has its rows' indents, bars and markers" {
+  table = Table {
+    columns: [Column { heading: "Jobs", align: :right }],
+    rows: [
+      Row { heading: "Denmark", cells: ["100"] },
+      Row { heading: "  Women", cells: ["40"] },
+      Row { cells: ["7"] },
+      Row { heading: "All", cells: ["147"] },
+    ],
+    row_groups: [Group { heading: "Nordic", first: 0, last: 2 }],
+  }
+
+  notes = [
+    Note { text: "Revised.", cells: table.row_cells(1), letter: "r" },
+    Note { text: "Unallocated.", cells: table.row_cells(2) },
+  ]
+
+  expect annotate(table, notes, [1])[1].to_text() == """
+                  Jobs
+    ------------  -------
+    Nordic (continued)
+        Women[r]    40
+      |              7[a]
+
+    All            147
+
+    [a]  Unallocated.
+    [r]  Revised.
+
+    """
+}
+
+test "a row of blank cells above indented rows isn't a group, though it looks like one in text" {
+  table = Table {
+    columns: ["Men", "Women"].map(heading => Column { heading, align: :right }),
+    rows: [
+      Row { heading: "Nordic", cells: ["", ""] },
+      Row { heading: "  Denmark", cells: ["5.1", "5.3"] },
+    ],
+  }
+
+  page = annotate(table, [Note { text: "Revised.", cells: table.row_cells(0) }])[0]
+  expect page.row_groups.is_empty() and not page.to_html().text().contains("border")
+  expect page.to_text() == """
+               Men  Women
+    ---------  ---  -----
+    Nordic[1]
+      Denmark  5.1    5.3
+
+    [1]  Revised.
+
+    """
+}
+
+test "if a caller blanks a page's heading, the bar hides its markers, which keep their room" {
+  var page = produce()
+  page.rows[0].heading.markers = [Marker { style: :numbers, ordinal: 100 }]
+  expect page.to_text().starts_with("       Produce\n-----  -------\nFruit[1]\n  |    Apple\n")
 }
