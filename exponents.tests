@@ -1,4 +1,4 @@
-import ./samples { at }
+import ./tests/samples { at }
 
 test "numbers are found in any script" {
   expect has_digit(each("7", "-1,204.50", "Q3 2024", "3½", "m²", "Ⅻ", "١٢٣", "१२", "１２", "𝟗"))

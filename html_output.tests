@@ -1,6 +1,6 @@
 import html
 import unicode
-import ./samples { at, note, wordy_table }
+import ./tests/samples { at, filled_table, note }
 
 test "a page is a table with its headings, and then its notes" {
   prices = Table {
@@ -56,7 +56,7 @@ test "a blank title, blank headings and an empty block of notes are left out" {
 }
 
 test "groups have their scopes, and borders and a gap that need no style sheet" {
-  var plans = wordy_table(3, 3)
+  var plans = filled_table(3, 3)
   plans.column_groups = [Group { heading: "Extras", first: 1, last: 2 }]
   plans.row_groups = [Group { heading: "<b>Small & co", first: 0, last: 1 }]
   expect annotate(plans, [], [1])[1].to_html().text() == """
@@ -83,7 +83,7 @@ test "groups have their scopes, and borders and a gap that need no style sheet" 
 }
 
 test "a group's heading is escaped and made legible like any other text" (text: Text) {
-  var plans = wordy_table(1, 1)
+  var plans = filled_table(1, 1)
   plans.title = "<sup>\u{0}\u{202e}{text}"
   plans.column_groups = [Group { heading: plans.title, first: 0, last: 0 }]
   plans.row_groups = plans.column_groups
@@ -92,7 +92,7 @@ test "a group's heading is escaped and made legible like any other text" (text: 
 }
 
 test "no heading over columns spans more of them than a browser allows" {
-  var plans = wordy_table(1, 2_502)
+  var plans = filled_table(1, 2_502)
   plans.column_groups = [Group { heading: "Wide", first: 1_001, last: 2_501 }]
   expect annotate(plans, [])[0]
     .to_html()
@@ -138,7 +138,7 @@ test "an override of direction can't make the marker 12 read as 21" {
 }
 
 test "a cell that holds only a NUL doesn't leave its marker beside a number" {
-  var plans = wordy_table(2, 3)
+  var plans = filled_table(2, 3)
   plans.rows[0].cells = ["12", "\u{0}", "yes"]
   page = annotate(plans, [note("x", [at(0, 1)])])[0]
   expect page.rows[0].cells[1].to_html().text() == "\u{fffd}<sup>1</sup>"

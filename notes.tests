@@ -1,4 +1,4 @@
-import ./samples { at, note, refusal_of, wordy_table }
+import ./tests/samples { at, filled_table, note, refusal_of }
 
 fn marked_notes(table: Table, notes: [Note], styles: [Style]) -> List<MarkedNote> {
   mark_notes(table, GroupIndex.of(table), notes, styles)
@@ -9,7 +9,7 @@ fn legend(table: Table, notes: [Note], styles: [Style] = [:numbers, :letters]) -
 }
 
 test "markers follow reading order after lifting, and not the order of the notes" {
-  plans = wordy_table(3, 3)
+  plans = filled_table(3, 3)
   notes = [
     note("last", [at(2, 1)]),
     note("in row", [at(1, 0)]),
@@ -24,11 +24,11 @@ test "markers follow reading order after lifting, and not the order of the notes
 
 test "notes that start at the same place keep the caller's order" {
   notes = [note("z", [at(0, 0), at(2, 2)]), note("y", [at(0, 0)])]
-  expect legend(wordy_table(3, 3), notes) == "1 z, 2 y"
+  expect legend(filled_table(3, 3), notes) == "1 z, 2 y"
 }
 
 test "a note that follows a number anywhere takes the next style, which has its own count" {
-  var plans = wordy_table(3, 3)
+  var plans = filled_table(3, 3)
   plans.rows[2].cells[2] = "12"
   notes = [note("x", [at(0, 0)]), note("y", [at(0, 1), at(2, 2)]), note("z", [at(0, 2)])]
   expect legend(plans, notes) == "1 x, a y, 2 z"
@@ -52,27 +52,27 @@ test "a lifted note's style depends on the heading, and not on the cells" {
 
 test "notes with the same text are lifted together" {
   notes = [note("x", [at(0, 0)]), note("x", [at(0, 1), at(0, 1)])]
-  [marked] = marked_notes(wordy_table(2, 2), notes, [:numbers]) else panic("expected one note")
+  [marked] = marked_notes(filled_table(2, 2), notes, [:numbers]) else panic("expected one note")
   expect marked.places.keys() == [Place.row(0)]
 }
 
 test "a repeated cell doesn't make a row whole" {
-  [marked] = marked_notes(wordy_table(2, 2), [note("x", [at(0, 0), at(0, 0)])], [:numbers])
+  [marked] = marked_notes(filled_table(2, 2), [note("x", [at(0, 0), at(0, 0)])], [:numbers])
     else panic("expected one note")
   expect marked.places.keys() == [Place.cell(at(0, 0))]
 }
 
 test "a note on no cells takes no marker" {
-  expect legend(wordy_table(2, 2), [note("x", []), note("y", [at(1, 1)])]) == "1 y"
+  expect legend(filled_table(2, 2), [note("x", []), note("y", [at(1, 1)])]) == "1 y"
 }
 
 test "a cell outside the table is refused" {
   outside = each(at(-1, 0), at(0, -1), at(2, 0), at(0, 3), at(Int.max_value(), Int.min_value()))
   notes = [note("x", [at(1, 2)]), note("y", [at(0, 0), outside])]
-  expect refusal_of(wordy_table(2, 3), notes) == Refusal.cell_outside_table(1, outside)
+  expect refusal_of(filled_table(2, 3), notes) == Refusal.cell_outside_table(1, outside)
 }
 
 test "a note needs a text and a style" {
-  expect legend(wordy_table(2, 2), [note(" \n", [at(0, 0)])]) fails :blank_note(0)
-  expect legend(wordy_table(2, 2), [note("x", [at(0, 0)])], []) fails :no_styles("x")
+  expect legend(filled_table(2, 2), [note(" \n", [at(0, 0)])]) fails :blank_note(0)
+  expect legend(filled_table(2, 2), [note("x", [at(0, 0)])], []) fails :no_styles("x")
 }

@@ -1,4 +1,4 @@
-import ./samples { at, note, wordy_table }
+import ./tests/samples { at, filled_table, note }
 import ./tests/viewer { without_marks }
 
 test "figures line up, whatever markers they have" {
@@ -46,7 +46,7 @@ test "a blank title, blank headings and an empty block of notes take no room" {
 }
 
 test "line breaks and control characters can't disturb the table" {
-  var plans = wordy_table(2, 2)
+  var plans = filled_table(2, 2)
   plans.rows[0].cells[0] = " two\r\nlines\u{1b}[8m\u{202e} "
   page = annotate(plans, [note("one\n[2] two", [at(0, 0)])])[0]
   expect page.rows[0].cells[0].to_text() == "two lines\u{fffd}[8m[a]"
@@ -54,7 +54,7 @@ test "line breaks and control characters can't disturb the table" {
 }
 
 test "any text leaves a line for each row, and keeps its marker" (text: Text, align: Align) {
-  var plans = wordy_table(2, 2)
+  var plans = filled_table(2, 2)
   plans.columns[1].align = align
   plans.rows[0].cells[1] = text
   lines = annotate(plans, [note("x{text}", [at(0, 1)])], [], [:letters])[0].to_text().lines()
@@ -88,7 +88,7 @@ test "whatever is between and around two words, a reader sees one space at most"
 }
 
 test "a long heading widens its group's last column, which keeps its alignment" {
-  var plans = wordy_table(1, 4)
+  var plans = filled_table(1, 4)
   for edit column in plans.columns { column = Column { heading: "ab", align: :right } }
   plans.columns[3].align = :left
   plans.column_groups = [
@@ -108,7 +108,7 @@ test "a long heading widens its group's last column, which keeps its alignment" 
 }
 
 test "a group of rows widens no column, and only a row after it is set apart" {
-  var plans = wordy_table(4, 1)
+  var plans = filled_table(4, 1)
   plans.row_groups = [Group { heading: "Plans for larger teams", first: 1, last: 1 }]
   expect annotate(plans, [])[0].to_text() == """
     Plans

@@ -1,4 +1,4 @@
-import ./samples { at }
+import ./tests/samples { at }
 
 test "a refusal says what to mend" {
   expect Refusal.cell_outside_table(2, at(9, 1)).text()

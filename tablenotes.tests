@@ -1,4 +1,4 @@
-import ./samples { at, note, refusal_of, wordy_table }
+import ./tests/samples { at, filled_table, note, refusal_of }
 
 fn legend(page: Page) -> Text {
   page.footnotes.map(footnote => "{footnote.marker} {footnote.text}").join(", ")
@@ -7,7 +7,7 @@ fn legend(page: Page) -> Text {
 fn spelled(marked: Marked) -> Text { marked.markers.map(marker => marker.text()).join(",") }
 
 test "each page repeats the notes that it shows, with the same markers" {
-  plans = wordy_table(4, 2)
+  plans = filled_table(4, 2)
   notes = [
     note("late", [at(3, 0)]),
     note("both", [at(1, 0), at(2, 0)]),
@@ -25,13 +25,13 @@ test "each page repeats the notes that it shows, with the same markers" {
 }
 
 test "a note on one page's part of a column stays on its cells" {
-  pages = annotate(wordy_table(4, 2), [note("x", [at(0, 0), at(1, 0)])], [2])
+  pages = annotate(filled_table(4, 2), [note("x", [at(0, 0), at(1, 0)])], [2])
   expect pages.map(legend) == ["1 x", ""]
   expect pages[0].headings[0].markers.is_empty()
 }
 
 test "markers and footnotes are listed style by style" {
-  var plans = wordy_table(3, 2)
+  var plans = filled_table(3, 2)
   plans.rows[2].cells[1] = "12"
   notes = [note("x", [at(0, 0), at(2, 1)]), note("y", [at(0, 0)]), note("z", [at(1, 0)])]
   page = annotate(plans, notes)[0]
@@ -40,22 +40,22 @@ test "markers and footnotes are listed style by style" {
 }
 
 test "page breaks may be unsorted, repeated or at either end" {
-  pages = annotate(wordy_table(5, 1), [], [5, 3, 0, 1, 3])
+  pages = annotate(filled_table(5, 1), [], [5, 3, 0, 1, 3])
   expect pages.map(page => (page.first_row, page.rows.size)) == [(0, 1), (1, 2), (3, 2)]
 }
 
 test "a table with no rows has one page" {
-  pages = annotate(wordy_table(0, 2), [note("x", [])], [0])
+  pages = annotate(filled_table(0, 2), [note("x", [])], [0])
   expect pages.size == 1 and pages[0].headings.size == 2 and pages[0].footnotes.is_empty()
 }
 
 test "a page break outside the table is refused" {
   row = each(-1, 3, Int.min_value(), Int.max_value())
-  expect refusal_of(wordy_table(2, 2), [], [1, row]) == Refusal.break_outside_table(row)
+  expect refusal_of(filled_table(2, 2), [], [1, row]) == Refusal.break_outside_table(row)
 }
 
 test "a row with too few or too many cells is refused" {
-  var plans = wordy_table(2, 2)
+  var plans = filled_table(2, 2)
   plans.rows[1].cells = List.filled(each(0, 1, 3), Text("yes"))
   expect annotate(plans, []) fails :uneven_row(1)
 }

@@ -1,6 +1,6 @@
 // Which groups a table may have, and what its pages say of them.
 import tablenotes { Cell, Column, Group, MarkedGroup, Note, Refusal, Row, Span, Table, annotate }
-import ./jobless { jobless }
+import ./samples { jobless }
 
 fn refusal_text(table: Table) -> Text {
   _ = annotate(table, []) catch refusal { return refusal.text() }

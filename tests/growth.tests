@@ -2,14 +2,7 @@
 // goes over a limit. Its CPU time is counted in steps, so a slow machine makes no difference.
 import tablenotes { Align, Cell, Column, Group, Note, Row, Style, Table, annotate }
 import tasks
-
-fn filled_table(rows: Size, columns: Size, text: Str) -> Table {
-  Table {
-    title: "Title",
-    columns: List.filled(columns, Column { heading: "Column" }),
-    rows: List.filled(rows, Row { heading: "Row", cells: List.filled(columns, Text(text)) }),
-  }
-}
+import ./samples { filled_table }
 
 // Work that's linear takes under a tenth of this limit on the tables here.
 fn expect_annotated_quickly(table: Table, notes: [Note], styles: [Style] = [:numbers, :letters]) {

@@ -1,6 +1,6 @@
 // Tables whose notes belong on their groups' headings, and what a reader should see.
 import tablenotes { Cell, Column, Group, Note, Page, Row, Span, Table, annotate }
-import ./jobless { jobless }
+import ./samples { jobless }
 
 fn jobless_notes() -> List<Note> {
   [

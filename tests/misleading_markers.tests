@@ -1,5 +1,6 @@
 // Tables in which a careless marker would mislead a reader, and what each page should show.
 import tablenotes { Cell, Column, Note, Page, Row, Table, annotate }
+import ./samples { at, note }
 
 // Each row is its heading and then its cells.
 fn table_of(title: Str, headings: [Text], rows: [List<Text>]) -> Table {
@@ -8,10 +9,6 @@ fn table_of(title: Str, headings: [Text], rows: [List<Text>]) -> Table {
     columns: headings.map(heading => Column { heading }),
     rows: rows.map(row => Row { heading: row[0], cells: row[1..] }),
   }
-}
-
-fn note_at(text: Str, row: Int, column: Int) -> Note {
-  Note { text, cells: [Cell { row, column }] }
 }
 
 // Lists the texts that have markers, in reading order.
@@ -29,7 +26,7 @@ test "a measurement takes a letter, however long its unit" {
     [["Alto", "150 km/h", "40 kWh"], ["Brio", "180 km/h", "60 kWh"]],
   )
 
-  notes = [note_at("Estimated.", 0, 1), note_at("Limited.", 1, 0)]
+  notes = [note("Estimated.", [at(0, 1)]), note("Limited.", [at(1, 0)])]
   page = annotate(cars, notes)[0]
   expect marked_texts(page) == ["40 kWh[a]", "180 km/h[b]"]
   expect legend(page) == ["a Estimated.", "b Limited."]
@@ -48,8 +45,8 @@ test "a digit anywhere makes a number, even for the blank cell after it, but let
 
   notes = [
     Note { text: "Draft.", cells: plans.all_cells() },
-    note_at("None yet.", 0, 1),
-    note_at("Old name.", 0, 2),
+    note("None yet.", [at(0, 1)]),
+    note("Old name.", [at(0, 2)]),
   ]
 
   page = annotate(plans, notes)[0]
@@ -81,7 +78,7 @@ fn wages(tenure_effect: Str) -> Table {
 }
 
 test "a significance star isn't a marker, even on a page that has none" {
-  notes = [note_at("Imputed.", 0, 0), note_at("Rounded.", 1, 1)]
+  notes = [note("Imputed.", [at(0, 0)]), note("Rounded.", [at(1, 1)])]
   pages = annotate(wages("0.31**"), notes, [1], [:symbols])
   expect pages.map(marked_texts) == [["0.05[†]"], ["0.09[‡]"]]
   expect pages.map(legend) == [["† Imputed."], ["‡ Rounded."]]
@@ -89,7 +86,7 @@ test "a significance star isn't a marker, even on a page that has none" {
 }
 
 test "a star in a note's text can still be a marker" {
-  notes = [note_at(each("Imputed.", "Imputed, see *."), 0, 0), note_at("Rounded.", 1, 1)]
+  notes = [note(each("Imputed.", "Imputed, see *."), [at(0, 0)]), note("Rounded.", [at(1, 1)])]
   pages = annotate(wages("0.31"), notes, [1], [:symbols])
   expect pages.map(marked_texts) == [["0.05[*]"], ["0.09[†]"]]
 }
@@ -97,7 +94,7 @@ test "a star in a note's text can still be a marker" {
 test "the symbols that the table doesn't have go in order, and are then doubled" {
   var trial = table_of("Trial", ["Dose*", "Result"], [["A", "low", "good"], ["B", "high", "poor"]])
   trial.corner = "Arm†"
-  notes = ["E.", "D.", "C.", "B.", "A."].map(text => note_at(text, 0, 0))
+  notes = ["E.", "D.", "C.", "B.", "A."].map(text => note(text, [at(0, 0)]))
   page = annotate(trial, notes, styles: [:symbols])[0]
   expect marked_texts(page) == ["low[‡,§,‖,¶,‡‡]"]
   expect legend(page) == ["‡ E.", "§ D.", "‖ C.", "¶ B.", "‡‡ A."]
@@ -108,7 +105,7 @@ fn trees_with_every_symbol() -> Table {
 }
 
 test "if the table has every symbol, a note takes the next style that's safe" {
-  notes = [note_at("Guessed.", 0, 0), note_at("Local.", 0, 1)]
+  notes = [note("Guessed.", [at(0, 0)]), note("Local.", [at(0, 1)])]
   page = annotate(trees_with_every_symbol(), notes, styles: [:symbols, :numbers, :letters])[0]
   expect marked_texts(page) == ["12[a]", "oak[1]"]
   expect legend(page) == ["1 Local.", "a Guessed."]
@@ -116,7 +113,7 @@ test "if the table has every symbol, a note takes the next style that's safe" {
 
 test "if the table has every symbol, only a note with no other safe style is refused" {
   trees = trees_with_every_symbol()
-  notes = [note_at("Guessed.", 0, 0), note_at("Local.", 0, 1)]
+  notes = [note("Guessed.", [at(0, 0)]), note("Local.", [at(0, 1)])]
   expect annotate(trees, notes, styles: [:symbols, :numbers]) fails :no_free_symbol(
     "Guessed.",
     some(:cell(Cell { row: 0, column: 0 })),
@@ -133,9 +130,9 @@ fn output() -> Table {
 
 test "notes that differ only in their spacing are one note, written as the first of them is" {
   notes = [
-    note_at("Revised in May. ", 1, 0),
-    note_at("Revised\u{a0}in\n May.", 0, 0),
-    note_at("revised in May.", 0, 1),
+    note("Revised in May. ", [at(1, 0)]),
+    note("Revised\u{a0}in\n May.", [at(0, 0)]),
+    note("revised in May.", [at(0, 1)]),
   ]
 
   page = annotate(output(), notes)[0]
@@ -146,10 +143,10 @@ test "notes that differ only in their spacing are one note, written as the first
 test "a note on no cells gives its twins neither their text nor their turn" {
   notes = [
     Note { text: " Revised.", cells: [] },
-    note_at("Rounded.", 0, 1),
-    note_at("Revised. ", 1, 0),
-    note_at("Late.", 0, 1),
-    note_at("Revised.", 0, 1),
+    note("Rounded.", [at(0, 1)]),
+    note("Revised. ", [at(1, 0)]),
+    note("Late.", [at(0, 1)]),
+    note("Revised.", [at(0, 1)]),
   ]
 
   expect legend(annotate(output(), notes, styles: [:letters])[0])
@@ -159,7 +156,7 @@ test "a note on no cells gives its twins neither their text nor their turn" {
 test "any other difference makes two notes" {
   other =
     each("café noir", "Cafe\u{301} noir", "Café noir\u{200b}", "Café \u{feff} noir", "Cafénoir")
-  page = annotate(output(), [note_at("Café noir", 0, 1), note_at(other, 1, 1)])[0]
+  page = annotate(output(), [note("Café noir", [at(0, 1)]), note(other, [at(1, 1)])])[0]
   expect legend(page) == ["1 Café noir", "2 {other}"]
 }
 
@@ -167,7 +164,7 @@ test "any other difference makes two notes" {
 test "every whitespace character is only spacing, and no other character is" {
   for code in 0..=0x3000 {
     char = Char.of(u32(code)) else panic("these are all characters")
-    notes = [note_at("in May", 0, 0), note_at("{char}in{char}{char}May{char}", 1, 0)]
+    notes = [note("in May", [at(0, 0)]), note("{char}in{char}{char}May{char}", [at(1, 0)])]
     is_whitespace = code is 9..=13 | 0x20 | 0x85 | 0xa0 | 0x1680 | 0x2000..=0x200a | 0x2028 | 0x2029
       | 0x202f | 0x205f | 0x3000
     expect marked_texts(annotate(output(), notes)[0])

@@ -1,6 +1,6 @@
 // Notes that have letters of their own, and what a reader should see.
-import tablenotes { Cell, Column, Group, Note, Page, Row, Table, annotate }
-import ./jobless { jobless }
+import tablenotes { Column, Group, Note, Page, Row, Table, annotate }
+import ./samples { at, jobless }
 
 fn nordic() -> Table {
   all = jobless()
@@ -10,8 +10,6 @@ fn nordic() -> Table {
     row_groups: [Group { heading: "Nordic", first: 0, last: 1 }],
   }
 }
-
-fn at(row: Int, column: Int) -> Cell { Cell { row, column } }
 
 fn nordic_notes() -> List<Note> {
   [
