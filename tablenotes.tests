@@ -1,10 +1,7 @@
-import ./tests/samples { at, filled_table, note, refusal_of }
+import ./tests/outcomes { legend, refusal_of }
+import ./tests/samples { at, filled_table, note }
 
-fn legend(page: Page) -> Text {
-  page.footnotes.map(footnote => "{footnote.marker} {footnote.text}").join(", ")
-}
-
-fn spelled(marked: Marked) -> Text { marked.markers.map(marker => marker.text()).join(",") }
+fn markers_on(marked: Marked) -> Text { marked.markers.map(marker => marker.text()).join(",") }
 
 test "each page repeats the notes that it shows, with the same markers" {
   plans = filled_table(4, 2)
@@ -18,15 +15,17 @@ test "each page repeats the notes that it shows, with the same markers" {
 
   pages = annotate(plans, notes, [2])
   expect pages.map(legend)
-    == ["1 all, 2 column, 3 early, 4 both", "1 all, 2 column, 4 both, 5 late"]
-  expect pages.all(page => spelled(page.title) == "1" and page.headings.map(spelled) == ["", "2"])
-  expect pages[0].rows.map(row => spelled(row.heading)) == ["3", ""]
-  expect pages[1].rows.map(row => spelled(row.cells[0])) == ["4", "5"]
+    == [["1 all", "2 column", "3 early", "4 both"], ["1 all", "2 column", "4 both", "5 late"]]
+  expect pages.all(
+    page => markers_on(page.title) == "1" and page.headings.map(markers_on) == ["", "2"]
+  )
+  expect pages[0].rows.map(row => markers_on(row.heading)) == ["3", ""]
+  expect pages[1].rows.map(row => markers_on(row.cells[0])) == ["4", "5"]
 }
 
 test "a note on one page's part of a column stays on its cells" {
   pages = annotate(filled_table(4, 2), [note("x", [at(0, 0), at(1, 0)])], [2])
-  expect pages.map(legend) == ["1 x", ""]
+  expect pages.map(legend) == [["1 x"], []]
   expect pages[0].headings[0].markers.is_empty()
 }
 
@@ -35,8 +34,8 @@ test "markers and footnotes are listed style by style" {
   plans.rows[2].cells[1] = "12"
   notes = [note("x", [at(0, 0), at(2, 1)]), note("y", [at(0, 0)]), note("z", [at(1, 0)])]
   page = annotate(plans, notes)[0]
-  expect legend(page) == "1 y, 2 z, a x"
-  expect spelled(page.rows[0].cells[0]) == "1,a"
+  expect legend(page) == ["1 y", "2 z", "a x"]
+  expect markers_on(page.rows[0].cells[0]) == "1,a"
 }
 
 test "page breaks may be unsorted, repeated or at either end" {
@@ -51,7 +50,8 @@ test "a table with no rows has one page" {
 
 test "a page break outside the table is refused" {
   row = each(-1, 3, Int.min_value(), Int.max_value())
-  expect refusal_of(filled_table(2, 2), [], [1, row]) == Refusal.break_outside_table(row)
+  expect refusal_of(() => annotate(filled_table(2, 2), [], [1, row]))
+    == Refusal.break_outside_table(row)
 }
 
 test "a row with too few or too many cells is refused" {
@@ -69,16 +69,19 @@ test "several mistakes are refused in turn: rows, groups, page breaks and then n
   }
 
   notes = [note(" ", [at(0, 0)])]
-  expect refusal_of(table, notes, [5])?.text() == "row 0 doesn't have one cell for each column"
+  expect refusal_of(() => annotate(table, notes, [5]))?.text()
+    == "row 0 doesn't have one cell for each column"
 
   table.rows[0].cells.push("b")
-  expect refusal_of(table, notes, [5])?.text()
+  expect refusal_of(() => annotate(table, notes, [5]))?.text()
     == `column group 0 ("Wide") reaches outside the table`
 
   table.column_groups[0].last = 1
-  expect refusal_of(table, notes, [5])?.text() == `row group 0 ("Tall") reaches outside the table`
+  expect refusal_of(() => annotate(table, notes, [5]))?.text()
+    == `row group 0 ("Tall") reaches outside the table`
 
   table.row_groups[0].last = 0
-  expect refusal_of(table, notes, [5])?.text() == "the page break at row 5 is outside the table"
-  expect refusal_of(table, notes)?.text() == "note 0 has no text"
+  expect refusal_of(() => annotate(table, notes, [5]))?.text()
+    == "the page break at row 5 is outside the table"
+  expect refusal_of(() => annotate(table, notes))?.text() == "note 0 has no text"
 }

@@ -88,7 +88,7 @@ fn read_column_groups(headings: Str, dashes: Str) -> List<Word> {
   groups
 }
 
-fn read_text(source: Str, has_column_groups: Bool) -> List<Sighting> {
+fn sightings_in_text(source: Str, has_column_groups: Bool) -> List<Sighting> {
   var lines = source.lines()
   above = if has_column_groups { read_column_groups(lines.remove(0), lines.remove(0)) } else { [] }
   var sightings = List<Sighting>(), row_group = ""
@@ -112,7 +112,7 @@ fn read_text(source: Str, has_column_groups: Bool) -> List<Sighting> {
 }
 
 // Puts markers in brackets, as the text has them, and expects every row to be equally wide.
-fn read_html(source: Str) -> List<Sighting> {
+fn sightings_in_html(source: Str) -> List<Sighting> {
   var sightings = List<Sighting>(), widths = Set<Int>(), colgroups = List<(Int, Int)>()
   var above = Map<Int, Text>(), row_group = "", body_heading = "", x = 0
   var text = "", scope = "", span = 1, is_first_in_body = false
@@ -171,8 +171,8 @@ test "each cell of a random page is seen under just its own groups" (_run: u8) {
   notes = List.filled_by(Sim.below(5), _ => random_note(table))
   for page in annotate(table, notes, random_breaks(table)) {
     expected = expected_sightings(table, page)
-    expect read_text(page.to_text(), not table.column_groups.is_empty()) == expected
-    expect read_html(page.to_html().text()) == expected
+    expect sightings_in_text(page.to_text(), not table.column_groups.is_empty()) == expected
+    expect sightings_in_html(page.to_html().text()) == expected
   }
 }
 

@@ -1,16 +1,7 @@
 // Which groups a table may have, and what its pages say of them.
-import tablenotes { Cell, Column, Group, MarkedGroup, Note, Refusal, Row, Span, Table, annotate }
+import tablenotes { Column, Group, MarkedGroup, Note, Row, Span, Table, annotate }
+import ./outcomes { refusal_of }
 import ./samples { jobless }
-
-fn refusal_text(table: Table) -> Text {
-  _ = annotate(table, []) catch refusal { return refusal.text() }
-  "not refused"
-}
-
-fn refusal_of(list_cells: fn() -> List<Cell> fails Refusal) -> Text {
-  _ = list_cells() catch refusal { return refusal.text() }
-  "not refused"
-}
 
 test "a group's cells are those of its columns or its rows" {
   table = jobless()
@@ -32,50 +23,54 @@ test "the refusal of a group that isn't there names that group" {
     row_groups: [Group { heading: "Nordic", first: 0, last: 2 }],
   }
 
-  expect refusal_of(() => table.row_group_cells(3)) == "the table has no row group 3"
-  expect refusal_of(() => table.row_group_cells(-1)) == "the table has no row group -1"
-  expect refusal_of(() => table.column_group_cells(0)) == "the table has no column group 0"
+  expect refusal_of(() => table.row_group_cells(3))?.text() == "the table has no row group 3"
+  expect refusal_of(() => table.row_group_cells(-1))?.text() == "the table has no row group -1"
+  expect refusal_of(() => table.column_group_cells(0))?.text() == "the table has no column group 0"
   expect table.row_group_cells(0).size == 6
 }
 
 test "groups that overlap are refused, and both are named" {
   var table = jobless()
   table.column_groups[1] = Group { heading: "2025", first: 1, last: 2 }
-  expect refusal_text(table) == `column group 1 ("2025") overlaps column group 0 ("2024")`
+  expect refusal_of(() => annotate(table, []))?.text()
+    == `column group 1 ("2025") overlaps column group 0 ("2024")`
 }
 
 test "groups don't nest, and one can't be listed twice" {
   var table = jobless()
   (first, last) = each((0, 0), (0, 1), (0, 4))
   table.row_groups.push(Group { heading: "North", first, last })
-  expect refusal_text(table) == `row group 2 ("North") overlaps row group 0 ("Nordic")`
+  expect refusal_of(() => annotate(table, []))?.text()
+    == `row group 2 ("North") overlaps row group 0 ("Nordic")`
 }
 
 test "a group that reaches outside the table is refused, however far, and with a note on it" {
   var table = jobless()
   (first, last) = each((4, 5), (-1, -1), (4, Int.max_value()), (Int.min_value(), Int.max_value()))
   table.row_groups[1] = Group { heading: "Baltic", first, last }
-  expect refusal_text(table) == `row group 1 ("Baltic") reaches outside the table`
+  expect refusal_of(() => annotate(table, []))?.text()
+    == `row group 1 ("Baltic") reaches outside the table`
   expect annotate(table, [Note { text: "x", cells: table.row_group_cells(1) }]) fails :bad_group(
     _, :outside_table,
   )
 
   table.column_groups[1] = Group { heading: "2025", first, last }
   expect table.column_group_cells(1).size <= table.all_cells().size
-  expect refusal_text(table) == `column group 1 ("2025") reaches outside the table`
+  expect refusal_of(() => annotate(table, []))?.text()
+    == `column group 1 ("2025") reaches outside the table`
 }
 
 test "a group that covers nothing is refused" {
   var table = jobless()
   table.row_groups[1].last = each(1, 0, Int.min_value())
   expect table.row_group_cells(1).is_empty()
-  expect refusal_text(table) == `row group 1 ("Baltic") covers nothing`
+  expect refusal_of(() => annotate(table, []))?.text() == `row group 1 ("Baltic") covers nothing`
 }
 
 test "a group with a blank heading is refused" {
   var table = jobless()
   table.row_groups[0].heading = each(" ", "", "\u{a0}\u{200b}")
-  expect refusal_text(table) == "row group 0 has a blank heading"
+  expect refusal_of(() => annotate(table, []))?.text() == "row group 0 has a blank heading"
 }
 
 fn outline(groups: [MarkedGroup]) -> List<(Text, Int, Int, Bool)> {

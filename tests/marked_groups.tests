@@ -1,5 +1,6 @@
 // Tables whose notes belong on their groups' headings, and what a reader should see.
-import tablenotes { Cell, Column, Group, Note, Page, Row, Span, Table, annotate }
+import tablenotes { Cell, Column, Group, Note, Row, Span, Table, annotate }
+import ./outcomes { marked_texts }
 import ./samples { jobless }
 
 fn jobless_notes() -> List<Note> {
@@ -8,14 +9,6 @@ fn jobless_notes() -> List<Note> {
     Note { text: "Ages 15 to 74.", cells: jobless().row_group_cells(0) },
     Note { text: "Provisional.", cells: jobless().column_group_cells(1) },
   ]
-}
-
-// Lists the texts that have markers: the title, the groups, the columns' headings and then the
-// rows.
-fn marked_texts(page: Page) -> List<Text> {
-  groups = (page.column_groups + page.row_groups).map(group => group.heading)
-  all = [page.title] + groups + page.headings + page.rows.flat_map(row => [row.heading] + row.cells)
-  all.filter(marked => not marked.markers.is_empty()).map(marked => marked.to_text())
 }
 
 test "a note on a group is marked once, in whatever order the groups are listed" {

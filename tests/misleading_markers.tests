@@ -1,5 +1,6 @@
 // Tables in which a careless marker would mislead a reader, and what each page should show.
-import tablenotes { Cell, Column, Note, Page, Row, Table, annotate }
+import tablenotes { Cell, Column, Note, Row, Table, annotate }
+import ./outcomes { legend, marked_texts }
 import ./samples { at, note }
 
 // Each row is its heading and then its cells.
@@ -10,14 +11,6 @@ fn table_of(title: Str, headings: [Text], rows: [List<Text>]) -> Table {
     rows: rows.map(row => Row { heading: row[0], cells: row[1..] }),
   }
 }
-
-// Lists the texts that have markers, in reading order.
-fn marked_texts(page: Page) -> List<Text> {
-  all = [page.title] + page.headings + page.rows.flat_map(row => [row.heading] + row.cells)
-  all.filter(marked => not marked.markers.is_empty()).map(marked => marked.to_text())
-}
-
-fn legend(page: Page) -> List<Text> { page.footnotes.map(note => "{note.marker} {note.text}") }
 
 test "a measurement takes a letter, however long its unit" {
   cars = table_of(

@@ -1,5 +1,6 @@
 // Notes that have letters of their own, and what a reader should see.
-import tablenotes { Column, Group, Note, Page, Row, Table, annotate }
+import tablenotes { Column, Group, Note, Row, Table, annotate }
+import ./outcomes { legend, marked_texts, refusal_of }
 import ./samples { at, jobless }
 
 fn nordic() -> Table {
@@ -28,28 +29,11 @@ fn estimated_twice() -> List<Note> {
   ]
 }
 
-fn refusal_of(notes: [Note]) -> Text? {
-  _ = annotate(nordic(), notes) catch refusal { return refusal.text() }
-  none
-}
-
-fn legend(page: Page) -> Text {
-  page.footnotes.map(footnote => "{footnote.marker} {footnote.text}").join(" ")
-}
-
-// Lists the texts that have markers: the title, the groups, the columns' headings and then the
-// rows.
-fn marked_texts(page: Page) -> List<Text> {
-  groups = (page.column_groups + page.row_groups).map(group => group.heading)
-  all = [page.title] + groups + page.headings + page.rows.flat_map(row => [row.heading] + row.cells)
-  all.filter(marked => not marked.markers.is_empty()).map(marked => marked.to_text())
-}
-
 test "anything but one of the small letters a to z is refused" {
   letter = each("P", "1", "*", "é", "", "aa", " p", "p\n", "`", "\{", "\u{440}")
   var notes = nordic_notes()
   notes[0].letter = letter
-  expect refusal_of(notes)
+  expect refusal_of(() => annotate(nordic(), notes))?.text()
     == "the note \"Provisional.\" has the letter \"{letter}\", which isn't one of the small letters a to z"
 }
 
@@ -61,7 +45,8 @@ test "a malformed letter is refused even if its note is on no cells" {
 test "a note that's given two different letters is refused" {
   var notes = estimated_twice()
   notes[0].letter = "s"
-  expect refusal_of(notes) == "the note \"Estimated.\" has two letters, \"s\" and \"e\""
+  expect refusal_of(() => annotate(nordic(), notes))?.text()
+    == "the note \"Estimated.\" has two letters, \"s\" and \"e\""
 
   // A listing with no letter doesn't hide the one before it.
   notes.insert(1, Note { text: "Estimated.", cells: [at(0, 0)] })
@@ -94,8 +79,8 @@ test "a note has its own letter on every page" {
   expect pages.map(marked_texts)
     == [["2025[p]", "Nordic[1]", "5.3[e]"], ["2025[p]", "Nordic[1]", "4.2[a]"]]
   expect pages.map(legend) == [
-    "1 Ages 15 to 74. e Estimated. p Provisional.",
-    "1 Ages 15 to 74. a New survey. p Provisional.",
+    ["1 Ages 15 to 74.", "e Estimated.", "p Provisional."],
+    ["1 Ages 15 to 74.", "a New survey.", "p Provisional."],
   ]
 }
 
@@ -116,7 +101,7 @@ test "a note has its own letter even where a number would be safe" {
 
   page = annotate(nordic(), notes)[0]
   expect marked_texts(page) == ["Norway[r]", "All[1]"]
-  expect legend(page) == "1 Weighted. r Rounded."
+  expect legend(page) == ["1 Weighted.", "r Rounded."]
 }
 
 test "the letters at one place are listed in their usual order" {
@@ -138,7 +123,7 @@ test "a note that's listed twice can have its letter in either listing, or in bo
   if not second { notes[1].letter = none }
   page = annotate(nordic(), notes)[0]
   expect marked_texts(page) == ["Women[e]"] and page.headings[1].to_text() == "Women[e]"
-  expect legend(page) == "e Estimated."
+  expect legend(page) == ["e Estimated."]
 }
 
 test "a note on no cells is left out, and its letter with it" {
@@ -162,7 +147,7 @@ test "the other notes pass over a note's own letter, even if that's on a later p
   ]
 
   expect annotate(nordic(), notes, [2]).map(legend)
-    == ["b First. d Second.", "a Adjusted. c Corrected."]
+    == [["b First.", "d Second."], ["a Adjusted.", "c Corrected."]]
 }
 
 test "if every letter is some note's own, the others start at aa" {
@@ -183,7 +168,7 @@ test "two notes that have the same letter are refused, even on different pages" 
     Note { text: "Projected.", cells: [at(2, 0)], letter: "p" },
   ]
 
-  expect refusal_of(notes)
+  expect refusal_of(() => annotate(nordic(), notes))?.text()
     == "the notes \"Provisional.\" and \"Projected.\" both have the letter \"p\""
   expect annotate(nordic(), notes, [1]) fails :shared_letter("Provisional.", "Projected.", "p")
 }
@@ -202,8 +187,6 @@ test "with no styles, the refusal names the first note in reading order that has
 
   expect marked_texts(annotate(table, notes[1..2], styles: [])[0]) == ["10[p]"]
   expect annotate(table, notes, styles: []) fails :no_styles("Rounded.")
-  _ = annotate(table, notes, styles: []) catch refusal {
-    expect refusal.text()
-      == "the note \"Rounded.\" needs a letter or a style, since no marker style is available"
-  }
+  expect refusal_of(() => annotate(table, notes, styles: []))?.text()
+    == "the note \"Rounded.\" needs a letter or a style, since no marker style is available"
 }

@@ -4,6 +4,7 @@ import sim
 import tablenotes {
   Cell, Column, Group, Marked, MarkedGroup, Marker, Note, Page, Place, Row, Style, Table, annotate,
 }
+import ./outcomes { refusal_of }
 import ./random_tables {
   blanks, numbers, random_breaks, random_note, random_table, with_random_groups,
   with_random_letters,
@@ -366,11 +367,6 @@ test "numbers alone are refused only where a second style would have been used" 
   }
 }
 
-fn refusal_text(table: Table, notes: [Note], styles: [Style]) -> Text? {
-  _ = annotate(table, notes, [], styles) catch refusal { return refusal.text() }
-  none
-}
-
 // The notes that lack a style are those that would be handed a letter as a last resort.
 test "whatever the styles, a refusal names the first note in reading order that lacks one" (
   _run: u8,
@@ -385,7 +381,7 @@ test "whatever the styles, a refusal names the first note in reading order that 
     .map(marker => explanation(page, marker))
     .first_where(text => own_letter(notes, text) is none)
 
-  refusal = refusal_text(table, notes, styles)
+  refusal = refusal_of(() => annotate(table, notes, [], styles))?.text()
   if lacking is some(text) {
     expect refusal is some(words) and words.starts_with("the note \"{text}\" needs ")
   } else {

@@ -1,5 +1,5 @@
 // The cells, notes and tables that several files of tests share.
-import tablenotes { Cell, Column, Group, Note, Refusal, Row, Table, annotate }
+import tablenotes { Cell, Column, Group, Note, Row, Table }
 
 pub fn at(row: Int, column: Int) -> Cell { Cell { row, column } }
 
@@ -36,9 +36,4 @@ pub fn jobless() -> Table {
       Group { heading: "Baltic", first: 2, last: 3 },
     ],
   }
-}
-
-pub fn refusal_of(table: Table, notes: [Note], page_breaks: [Int] = []) -> Refusal? {
-  _ = annotate(table, notes, page_breaks) catch refusal { return refusal }
-  none
 }
