@@ -3,6 +3,13 @@
 
 part of tablenotes
 
+// How texts are written. A page has one pen for all of its table.
+type Pen = plain | isolating
+
+fn Page.pen(self) -> Pen {
+  if @has_right_to_left_text() { :isolating } else { :plain }
+}
+
 // Whether the page's table has such text. Its notes don't count, since they have no columns to mix
 // up.
 fn Page.has_right_to_left_text(self) -> Bool {
@@ -34,8 +41,8 @@ table is_right_to_left(char: Char) -> Bool {
 // An isolate (U+2068 to U+2069) is laid out by itself, and has no direction as seen from outside.
 // So if all of a line's texts are in isolates, they follow one another in the direction of the
 // caller's page.
-fn isolate_if(isolates: Bool, take text: Text) -> Text {
-  if not isolates or text.is_empty() { return text }
+fn Pen.write(self, take text: Text) -> Text {
+  if self == :plain or text.is_empty() { return text }
 
   // By Unicode's rules the left-to-right mark changes nothing. Without it, FriBidi takes a figure's
   // direction from another cell, and may show "-3.2" as "3.2-".

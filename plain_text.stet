@@ -1,4 +1,5 @@
-// Draws pages as plain text, for a font whose characters have a fixed width.
+// Draws pages as plain text, for a font whose characters have a fixed width. A `Pen` turns each of
+// a page's texts into a label, and the `Grid` of text_grid.stet lines the labels up.
 
 part of tablenotes
 
@@ -13,172 +14,108 @@ pub fn Page.notes_text(self) -> Text {
 }
 
 // Returns the text with its markers, as in "12.5[a,b]".
-pub fn Marked.to_text(self) -> Text { @draw(isolates: false) }
+pub fn Marked.to_text(self) -> Text { Pen.plain.label(self).into_text() }
 
 // Returns the heading with its markers, as in "Nordic[1] (continued)".
-pub fn MarkedGroup.to_text(self) -> Text { @draw(isolates: false) }
-
-// The markers have an isolate of their own, so they're on the same side of every text in a column.
-fn Marked.draw(self, isolates: Bool) -> Text { @draw_text(isolates) + @draw_markers(isolates) }
-
-fn Marked.draw_text(self, isolates: Bool) -> Text { isolate_if(isolates, one_line(@text)) }
-
-fn Marked.draw_markers(self, isolates: Bool) -> Text {
-  if @markers.is_empty() { "" } else { isolate_if(isolates, "[{@marker_list()}]") }
-}
-
-fn MarkedGroup.draw(self, isolates: Bool) -> Text {
-  heading = @heading.draw(isolates)
-  if @is_continued { "{heading} {isolate_if(isolates, continued)}" } else { heading }
-}
+pub fn MarkedGroup.to_text(self) -> Text { Pen.plain.group_heading(self) }
 
 fn Page.table_text(self) -> Text {
-  isolates = @has_right_to_left_text()
-  var columns = List<DrawnColumn>()
-  if @has_row_headings() or not @row_groups.is_empty() {
-    columns.push(@draw_row_headings(isolates))
-  }
-
-  for column, heading in @headings {
-    cells = @rows.map(row => row.cells[column])
-    columns.push(draw_column(heading, cells, @alignments[column], isolates))
-  }
-
-  var text: Text = if @has_title() { "{@title.draw(isolates)}\n" } else { "" }
-  if not @column_groups.is_empty() { text.add(@draw_column_groups(edit columns, isolates)) }
-  if @has_column_headings() { text.add(draw_headings(columns)) }
+  pen = @pen()
+  grid = @grid(pen)
+  var text: Text = if @has_title() { "{pen.label(@title).into_text()}\n" } else { "" }
+  if not @column_groups.is_empty() { text.add(grid.draw_groups()) }
+  if @has_column_headings() { text.add(grid.draw_headings()) }
   for run in cut_into_runs(@row_groups, @rows.size) {
     if run.group is some(group) {
-      text.add("{group.draw(isolates)}\n")
+      text.add("{pen.group_heading(group)}\n")
     } else if run.start > 0 {
       text.add("\n")
     }
 
-    for row in run.start..run.end { text.add(draw_line(columns, heading_lines + row)) }
+    for row in run.start..run.end { text.add(grid.draw_row(row)) }
   }
 
   text
 }
 
-fn Page.draw_row_headings(self, isolates: Bool) -> DrawnColumn {
-  corner = Marked { text: @corner, markers: [] }
-  var column = draw_column(corner, @rows.map(row => row.heading), :left, isolates)
-  for at, row in @rows { column.lines[heading_lines + at].shift(row.split_indent().0) }
-  for group in @row_groups {
-    for row in group.on_page.first..=group.on_page.last {
-      edit piece = column.lines[heading_lines + row]
-      if looks_blank(@rows[row].heading.text) { piece = Piece(0, isolate_if(isolates, group_bar)) }
-      piece.shift(group_indent)
-    }
+fn Page.grid(self, pen: Pen) -> Grid {
+  var grid = Grid {}
+  for column, heading in @headings {
+    cells = @rows.map(row => pen.label(row.cells[column]))
+    grid.add_column(GridColumn.of(pen.label(heading), cells, @alignments[column]))
   }
 
-  column.widen(widest(column.lines) - column.width, :left)
-  column
-}
-
-// Returns the two lines above the columns' headings, and widens `columns` to make room for them.
-fn Page.draw_column_groups(self, edit columns: List<DrawnColumn>, isolates: Bool) -> Text {
-  // The rows' headings come first, if they're drawn.
-  offset = columns.size - @headings.size
-  var drawn = columns[..offset].map(column => DrawnColumn.blank(column.width))
   for run in cut_into_runs(@column_groups, @headings.size) {
-    width = columns[offset + run.start..offset + run.end].sum(column => column.width + column_gap)
-      - column_gap
     if run.group is some(group) {
-      var heading = draw_column(group.heading, [], :left, isolates)
-      heading.widen(max(width - heading.width, 0), :left)
-      columns[offset + run.end - 1].widen(heading.width - width, @alignments[run.end - 1])
-      drawn.push(heading)
+      grid.add_group(run.start, run.end, pen.label(group.heading))
     } else {
-      drawn.push(DrawnColumn.blank(width))
+      grid.add_ungrouped(run.start, run.end)
     }
   }
 
-  draw_headings(drawn)
+  if @has_row_headings() or not @row_groups.is_empty() {
+    grid.add_on_left(@row_headings_column(pen))
+  }
+
+  grid
 }
 
-// A column starts with its heading and a rule.
-const heading_lines = 2
+fn Page.row_headings_column(self, pen: Pen) -> GridColumn {
+  indents = @group_indents()
+  headings = List.filled_by(@rows.size, row => pen.row_label(@rows[row], indents[row]))
+  corner = pen.label(Marked { text: @corner, markers: [] })
+  GridColumn.of(corner, headings, :left, min_width: @room_for_hidden_markers())
+}
 
-const column_gap = 2
+// Returns how far each row is indented for being in a group.
+fn Page.group_indents(self) -> List<Int> {
+  var indents = List.filled(@rows.size, 0)
+  for group in @row_groups {
+    for row in group.on_page.first..=group.on_page.last { indents[row] += group_indent }
+  }
+
+  indents
+}
+
+// A blank heading only has markers if the caller edited the page. A bar hides them, but they keep
+// their room.
+fn Page.room_for_hidden_markers(self) -> Int {
+  var room = 0
+  for row in @rows {
+    if not row.heading.markers.is_empty() and looks_blank(row.heading.text) {
+      room = max(room, unicode.display_width(row.heading.to_text()))
+    }
+  }
+
+  room
+}
 
 const group_indent = 2
 
 // This stands in for a blank heading in a group, whose indent couldn't be seen otherwise.
 const group_bar = "|"
 
-// The lines aren't padded, or one long cell would take its width again for every row.
-data DrawnColumn { width: Int, lines: List<Piece> }
-
-// Takes up room, and has no heading or rule.
-fn DrawnColumn.blank(width: Int) -> DrawnColumn {
-  DrawnColumn { width, lines: List.filled(heading_lines, Piece(0, "")) }
-}
-
-fn DrawnColumn.widen(edit self, extra: Int, align: Align) {
-  if align == :right {
-    for edit piece in @lines { piece.shift(extra) }
+// The markers are written apart from the text, so that with direction marks they're on the same
+// side of every text in a column.
+fn Pen.label(self, marked: Marked) -> Label {
+  Label {
+    text: @write(one_line(marked.text)),
+    markers: if marked.markers.is_empty() { "" } else { @write("[{marked.marker_list()}]") },
   }
-
-  @width += extra
-  @lines[1] = Piece(0, "-".repeat(@width))
 }
 
-// A column's part of one line. `indent` and `end` are distances from the column's left edge.
-data Piece { indent: Int, text: Text, end: Int }
-
-fn Piece.new(indent: Int, take text: Text) -> Piece {
-  Piece { indent, end: indent + unicode.display_width(text), text }
-}
-
-fn Piece.shift(edit self, distance: Int) {
-  @indent += distance
-  @end += distance
-}
-
-// In a column that's aligned right, the markers hang in a margin of their own, so that the figures
-// still line up.
-fn draw_column(heading: Marked, cells: [Marked], align: Align, isolates: Bool) -> DrawnColumn {
-  entries = [heading] + cells
-  var lines = match align {
-    :left => entries.map(entry => Piece(0, entry.draw(isolates)))
-    :right => {
-      texts = entries.map(entry => Piece(0, entry.draw_text(isolates)))
-      text_width = widest(texts)
-      List.filled_by(
-        entries.size,
-        at => Piece(
-          text_width - texts[at].end,
-          texts[at].text + entries[at].draw_markers(isolates),
-        ),
-      )
-    }
+// The row's own indent comes after `indent`, which is its group's, or 0 if it's in none.
+fn Pen.row_label(self, row: MarkedRow, indent: Int) -> Label {
+  if indent > 0 and looks_blank(row.heading.text) {
+    Label { indent: group_indent, text: @write(group_bar) }
+  } else {
+    Label { ..@label(row.heading), indent: indent + row.split_indent().0 }
   }
-
-  width = widest(lines)
-  lines.insert(1, Piece(0, "-".repeat(width)))
-  DrawnColumn { width, lines }
 }
 
-fn widest(pieces: [Piece]) -> Int { pieces.map(piece => piece.end).max() else 0 }
-
-fn draw_headings(columns: [DrawnColumn]) -> Text { draw_line(columns, 0) + draw_line(columns, 1) }
-
-// Spaces are only written once there's text to follow them, so none are left at the end.
-fn draw_line(columns: [DrawnColumn], line: Int) -> Text {
-  var text = "", written = 0, edge = 0
-  for column in columns {
-    piece = column.lines[line]
-    if not piece.text.is_empty() {
-      text.add(" ".repeat(edge + piece.indent - written))
-      text.add(piece.text)
-      written = edge + piece.end
-    }
-
-    edge += column.width + column_gap
-  }
-
-  text + "\n"
+fn Pen.group_heading(self, group: MarkedGroup) -> Text {
+  heading = @label(group.heading).into_text()
+  if group.is_continued { "{heading} {@write(continued)}" } else { heading }
 }
 
 // A line break would split a row, and an escape or a change of direction could move or hide a

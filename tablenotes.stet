@@ -8,7 +8,7 @@ import markup
 import unicode
 
 part tables, groups, notes, refusals, lifting, exponents, free_symbols, own_letters, markers
-part pages, drawing, plain_text, directions, html_output, promises
+part pages, drawing, plain_text, text_grid, directions, html_output, promises
 part proofs/groups, proofs/pages, proofs/reading_order, proofs/markers, proofs/own_letters
 
 // Marks the table with its notes, and returns its pages, of which there's at least one.
