@@ -1,16 +1,9 @@
 // Columns or rows that share a heading, and how to find the group of each.
-//
-// The two kinds of group work alike, so "line" here means a column or a row.
 
 part of tablenotes
 
 // A group covers the columns or the rows from `first` to `last`, including both.
 pub data Group { heading: Text, first: Int, last: Int }
-
-pub table Axis | noun: Str {
-  columns      | "column"
-  rows         | "row"
-}
 
 // The columns or the rows from `first` to `last`, including both.
 pub data Span { first: Int, last: Int }
@@ -34,17 +27,7 @@ pub fn Table.column_group_cells(self, position: Int) -> List<Cell> fails Refusal
     }
   }
 
-  group = @column_groups.get(position) else fail Refusal.no_such_group(:columns, position)
-  var cells = List<Cell>()
-  for column in max(group.first, 0)..min(group.last, @columns.size - 1) + 1 {
-    invariant every cell: Cell {
-      cells.has(cell) == (@has_cell(cell) and group.first <= cell.column < column)
-    }
-
-    cells.append(@column_cells(column))
-  }
-
-  cells
+  @group_cells(:columns, position)
 }
 
 // Lists the cells of the group at this position in `row_groups`, row by row, or fails if there's no
@@ -57,14 +40,25 @@ pub fn Table.row_group_cells(self, position: Int) -> List<Cell> fails Refusal {
     }
   }
 
-  group = @row_groups.get(position) else fail Refusal.no_such_group(:rows, position)
+  @group_cells(:rows, position)
+}
+
+inline fn Table.group_cells(self, axis: Axis, position: Int) -> List<Cell> {
+  claim succeeds == (0 <= position < @groups(axis).size)
+  claim if succeeds and @groups(axis).get(position) is some(group) {
+    every cell: Cell {
+      result.has(cell) == (@has_cell(cell) and group.span().has(axis.line_of(cell)))
+    }
+  }
+
+  group = @groups(axis).get(position) else fail Refusal.no_such_group(axis, position)
   var cells = List<Cell>()
-  for row in max(group.first, 0)..min(group.last, @rows.size - 1) + 1 {
+  for line in max(group.first, 0)..min(group.last, @line_count(axis) - 1) + 1 {
     invariant every cell: Cell {
-      cells.has(cell) == (@has_cell(cell) and group.first <= cell.row < row)
+      cells.has(cell) == (@has_cell(cell) and group.first <= axis.line_of(cell) < line)
     }
 
-    cells.append(@row_cells(row))
+    cells.append(@line_cells(axis, line))
   }
 
   cells
@@ -169,10 +163,6 @@ spec fn GroupIndex.describes(self, table: Table) -> Bool {
       }
     }
   }
-}
-
-spec fn Table.line_count(self, axis: Axis) -> Int {
-  if axis == :columns { @columns.size } else { @rows.size }
 }
 
 spec fn Span.has(self, line: Int) -> Bool { @first <= line <= @last }

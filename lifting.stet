@@ -1,4 +1,6 @@
 // Moves a note from its cells to the widest places that are still accurate.
+//
+// The functions that take an axis are inline, so that their loops don't test it for each cell.
 
 part of tablenotes
 
@@ -51,9 +53,9 @@ fn lift(table: Table, groups: GroupIndex, labeled: Set<Place>, cells: Set<Cell>)
 
   carriers = Carriers {
     column_groups: lifted_groups(table, groups, :columns, cells),
-    columns: lifted_columns(table, labeled, cells),
+    columns: lifted_lines(table, labeled, :columns, cells),
     row_groups: lifted_groups(table, groups, :rows, cells),
-    rows: lifted_rows(table, labeled, cells),
+    rows: lifted_lines(table, labeled, :rows, cells),
   }
 
   prove every cell in cells {
@@ -97,81 +99,57 @@ fn places_within(cells: Set<Cell>, carriers: Carriers) -> Set<Place> {
   places
 }
 
-// A column is only tried from its first cell, so that it's scanned once.
-fn lifted_columns(table: Table, labeled: Set<Place>, cells: Set<Cell>) -> Set<Int> {
-  claim every column: Int {
-    result.has(column) == (table.rows.size > 0 and can_carry(table, cells, :column(column)))
-  }
-
+// A line is only tried from its first cell, so that it's scanned once.
+inline fn lifted_lines(
+  table: Table,
+  labeled: Set<Place>,
+  axis: Axis,
+  cells: Set<Cell>,
+) -> Set<Int> {
   proved require every cell in cells { table.has_cell(cell) }
   proved require table.has_labels_at(labeled)
 
-  var columns = Set<Int>()
+  claim every line: Int {
+    result.has(line) == (table.line_size(axis) > 0 and can_carry(table, cells, axis.heading(line)))
+  }
+
+  var lines = Set<Int>()
   for cell in cells {
-    invariant every column in columns {
-      table.rows.size > 0 and can_carry(table, cells, :column(column))
+    invariant every line in lines {
+      table.line_size(axis) > 0 and can_carry(table, cells, axis.heading(line))
     }
 
     invariant every done in cells {
       _rest.has(done)
-        or done.row != 0
-        or columns.has(done.column)
-        or not can_carry(table, cells, :column(done.column))
+        or axis.offset_of(done) != 0
+        or lines.has(axis.line_of(done))
+        or not can_carry(table, cells, axis.heading(axis.line_of(done)))
     }
 
-    if cell.row == 0
-        and has_column(table, cells, cell.column)
-        and labeled.has(:column(cell.column)) {
-      columns.add(cell.column)
-    }
-  }
-
-  prove every column in 0..table.columns.size {
-    if table.rows.size > 0 and fills(table, cells, :column(column)) {
-      cells.has(Cell { row: 0, column })
+    line = axis.line_of(cell)
+    if axis.offset_of(cell) == 0
+        and has_line(table, cells, axis, line)
+        and labeled.has(axis.heading(line)) {
+      lines.add(line)
     }
   }
 
-  columns
-}
-
-fn lifted_rows(table: Table, labeled: Set<Place>, cells: Set<Cell>) -> Set<Int> {
-  claim every row: Int {
-    result.has(row) == (table.columns.size > 0 and can_carry(table, cells, :row(row)))
-  }
-
-  proved require every cell in cells { table.has_cell(cell) }
-  proved require table.has_labels_at(labeled)
-
-  var rows = Set<Int>()
-  for cell in cells {
-    invariant every row in rows {
-      table.columns.size > 0 and can_carry(table, cells, :row(row))
-    }
-
-    invariant every done in cells {
-      _rest.has(done)
-        or done.column != 0
-        or rows.has(done.row)
-        or not can_carry(table, cells, :row(done.row))
-    }
-
-    if cell.column == 0 and has_row(table, cells, cell.row) and labeled.has(:row(cell.row)) {
-      rows.add(cell.row)
+  prove every line in 0..table.line_count(axis) {
+    if table.line_size(axis) > 0 and fills(table, cells, axis.heading(line)) {
+      cells.has(axis.cell(line, 0))
     }
   }
 
-  prove every row in 0..table.rows.size {
-    if table.columns.size > 0 and fills(table, cells, :row(row)) {
-      cells.has(Cell { row, column: 0 })
-    }
-  }
-
-  rows
+  lines
 }
 
 // A group is only tried from its first cell, so that it's scanned once. Its heading is never blank.
-fn lifted_groups(table: Table, groups: GroupIndex, axis: Axis, cells: Set<Cell>) -> Map<Int, Span> {
+inline fn lifted_groups(
+  table: Table,
+  groups: GroupIndex,
+  axis: Axis,
+  cells: Set<Cell>,
+) -> Map<Int, Span> {
   proved require every cell in cells { table.has_cell(cell) }
   proved require groups.describes(table)
 
@@ -183,17 +161,12 @@ fn lifted_groups(table: Table, groups: GroupIndex, axis: Axis, cells: Set<Cell>)
     invariant every line, span in spans { filled_span(table, cells, axis, line) == span }
     invariant every line: Int {
       if filled_span(table, cells, axis, line) is some(span) {
-        _rest.has(first_cell(axis, span)) or spans.has(line)
+        _rest.has(axis.cell(span.first, 0)) or spans.has(line)
       }
     }
 
-    (line, across) = if axis == :columns {
-      (cell.column, cell.row)
-    } else {
-      (cell.row, cell.column)
-    }
-
-    if across == 0 and groups.find(axis, line) is some(position) {
+    line = axis.line_of(cell)
+    if axis.offset_of(cell) == 0 and groups.find(axis, line) is some(position) {
       span = table.groups(axis)[position].span()
       if line == span.first and has_group(table, cells, axis, span) {
         spec before = spans
@@ -218,40 +191,33 @@ fn has_group(table: Table, cells: Set<Cell>, axis: Axis, span: Span) -> Bool {
 
   for line in span.first..span.last + 1 {
     invariant every cell: Cell {
-      if table.has_cell(cell)
-          and span.first <= (if axis == :columns { cell.column } else { cell.row }) < line {
-        cells.has(cell)
-      }
+      if table.has_cell(cell) and span.first <= axis.line_of(cell) < line { cells.has(cell) }
     }
 
-    is_whole = if axis == :columns {
-      has_column(table, cells, line)
-    } else {
-      has_row(table, cells, line)
-    }
-
-    if not is_whole { return false }
+    if not has_line(table, cells, axis, line) { return false }
   }
 
   true
 }
 
-fn has_column(table: Table, cells: Set<Cell>, column: Int) -> Bool {
-  claim if 0 <= column < table.columns.size { result == fills(table, cells, :column(column)) }
+inline fn has_line(table: Table, cells: Set<Cell>, axis: Axis, line: Int) -> Bool {
+  claim if 0 <= line < table.line_count(axis) { result == fills(table, cells, axis.heading(line)) }
 
-  every row in 0..table.rows.size { cells.has(Cell { row, column }) }
-}
+  for offset in 0..table.line_size(axis) {
+    invariant every cell: Cell {
+      if axis.line_of(cell) == line and 0 <= axis.offset_of(cell) < offset { cells.has(cell) }
+    }
 
-fn has_row(table: Table, cells: Set<Cell>, row: Int) -> Bool {
-  claim if 0 <= row < table.rows.size { result == fills(table, cells, :row(row)) }
+    if not cells.has(axis.cell(line, offset)) { return false }
+  }
 
-  every column in 0..table.columns.size { cells.has(Cell { row, column }) }
+  true
 }
 
 fn has_every_row(table: Table, cells: Set<Cell>) -> Bool {
   claim result == fills(table, cells, :title)
 
-  every row in 0..table.rows.size { has_row(table, cells, row) }
+  every row in 0..table.rows.size { has_line(table, cells, :rows, row) }
 }
 
 spec fn Table.has_labels_at(self, places: Set<Place>) -> Bool {
@@ -271,14 +237,6 @@ spec fn filled_span(table: Table, cells: Set<Cell>, axis: Axis, line: Int) -> Sp
     span
   } else {
     none
-  }
-}
-
-spec fn first_cell(axis: Axis, span: Span) -> Cell {
-  if axis == :columns {
-    Cell { row: 0, column: span.first }
-  } else {
-    Cell { row: span.first, column: 0 }
   }
 }
 

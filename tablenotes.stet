@@ -7,7 +7,7 @@ pub module
 import markup
 import unicode
 
-part tables, groups, notes, refusals, lifting, exponents, free_symbols, own_letters, markers
+part tables, axes, groups, notes, refusals, lifting, exponents, free_symbols, own_letters, markers
 part pages, drawing, plain_text, text_grid, directions, html_output, promises
 part proofs/groups, proofs/pages, proofs/reading_order, proofs/markers, proofs/own_letters
 
