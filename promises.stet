@@ -429,6 +429,15 @@ spec fn is_attached(notes: [Note], text: Str, cell: Cell) -> Bool {
   any note in notes { are_twins(note.text, text) and note.cells.has(cell) }
 }
 
+// Whether this is the exact text of the first of its twins that's on any cell.
+spec fn is_first_used(notes: [Note], text: Str) -> Bool {
+  any at, note in notes {
+    note.text == text and not note.cells.is_empty() and every i in 0..at {
+      notes[i].cells.is_empty() or not are_twins(notes[i].text, text)
+    }
+  }
+}
+
 // Whether two texts have the same words, whatever whitespace is around and between them.
 spec fn are_twins(a: Str, b: Str) -> Bool { wording(a) == wording(b) }
 

@@ -7,8 +7,11 @@ pub module
 import markup
 import unicode
 
-part tables, axes, groups, notes, refusals, lifting, exponents, free_symbols, own_letters, markers
-part pages, drawing, plain_text, text_grid, directions, html_output, promises
+part tables, axes, groups, refusals
+part notes, twins, lifting, reading_order, handing_out
+part markers, exponents, free_symbols, own_letters
+part pages, drawing, plain_text, text_grid, directions, html_output
+part promises
 part proofs/groups, proofs/pages, proofs/reading_order, proofs/markers, proofs/own_letters
 
 // Marks the table with its notes, and returns its pages, of which there's at least one.
