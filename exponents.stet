@@ -137,6 +137,10 @@ spec fn Table.is_after_number(self, place: Place) -> Bool {
   }
 }
 
+spec fn Table.is_any_after_number(self, places: Set<Place>) -> Bool {
+  any place in places { @is_after_number(place) }
+}
+
 // Whether a number is in this cell, or is before it in the row with only blank cells since.
 spec fn Row.is_after_number(self, column: Int) -> Bool {
   0 <= column < @cells.size

@@ -14,16 +14,17 @@ fn assign_markers(table: Table, notes: [LiftedNote], styles: [Style]) -> List<Ma
   claim succeeds
     == (have_different_letters(notes) and every note in notes {
       note.letter is not none
-        or best_style(styles, has_hazard(table, note.places), table.has_free_symbol()) is not none
+        or best_style(styles, table.is_any_after_number(note.places), table.has_free_symbol())
+          is not none
     })
 
   claim if succeeds {
     every i, note in result {
       if notes[i].letter is some(letter) {
-        note.marker.style == :letters and note.marker.ordinal == letter
+        note.marker.is_letter(letter)
       } else {
         not is_taken(notes, note.marker)
-          and best_style(styles, has_hazard(table, note.places), table.has_free_symbol())
+          and best_style(styles, table.is_any_after_number(note.places), table.has_free_symbol())
             == note.marker.style
       }
     }
@@ -52,7 +53,7 @@ fn assign_markers(table: Table, notes: [LiftedNote], styles: [Style]) -> List<Ma
 
     invariant every i, done in marked {
       if notes[i].letter is some(letter) {
-        done.marker.style == :letters and done.marker.ordinal == letter
+        done.marker.is_letter(letter)
       } else {
         not is_taken(notes, done.marker)
           and done.marker.ordinal <= (ordinals.get(done.marker.style) else 0)
@@ -108,18 +109,18 @@ fn choose_style(
 
   if styles.is_empty() { fail Refusal.no_styles(note.text) }
 
-  hazard = note.places.keys().first_where(place => numbers.follows_number(place))
+  after_number = note.places.keys().first_where(place => numbers.follows_number(place))
   for style in styles {
-    if style == :numbers and hazard is not none { continue }
+    if style == :numbers and after_number is not none { continue }
     if style == :symbols and not has_free_symbol { continue }
     return style
   }
 
-  if hazard is some(place) and not styles.has(:symbols) {
+  if after_number is some(place) and not styles.has(:symbols) {
     fail Refusal.would_be_exponent(note.text, place)
   }
 
-  fail Refusal.no_free_symbol(note.text, hazard)
+  fail Refusal.no_free_symbol(note.text, after_number)
 }
 
 spec fn is_safe(table: Table, marker: Marker, places: Set<Place>) -> Bool {
@@ -129,10 +130,6 @@ spec fn is_safe(table: Table, marker: Marker, places: Set<Place>) -> Bool {
         not has_ascii_digit(table.text_at(place)) and not table.is_after_number(place)
       }
     }
-}
-
-spec fn has_hazard(table: Table, places: Set<Place>) -> Bool {
-  any place in places { table.is_after_number(place) }
 }
 
 spec fn have_different_markers(notes: [MarkedNote]) -> Bool {

@@ -51,15 +51,15 @@ fn mark_notes(
   proof groups_are_tidy(table)
   lifted = in_reading_order(lift_notes(table, groups, notes))
   prove every note in lifted {
-    has_hazard(table, note.places) == is_ever_after_number(table, notes, note.text)
+    table.is_any_after_number(note.places) == is_ever_after_number(table, notes, note.text)
   } by {
-    hazards_agree(table, notes, note.text, note.places)
+    places_after_numbers_agree(table, notes, note.text, note.places)
   }
 
   prove every note in notes {
     every other in lifted {
       if are_twins(other.text, note.text) {
-        has_hazard(table, other.places) == is_ever_after_number(table, notes, note.text)
+        table.is_any_after_number(other.places) == is_ever_after_number(table, notes, note.text)
       }
     }
   } by {

@@ -19,13 +19,15 @@ fn Note.read_letter(self) -> Letter? {
 
 // Returns the text of the note that has each letter. If two notes shared one, a reader couldn't
 // tell which of them a marker meant.
-fn letter_owners(notes: [LiftedNote]) -> Map<Letter, Text> {
+fn letter_owners(notes: [LiftedNote]) -> Map<Int, Text> {
   claim succeeds == have_different_letters(notes)
   claim if succeeds {
-    every marker: Marker { is_owned(result, marker) == is_taken(notes, marker) }
+    every letter: Int {
+      result.has(letter) == any note in notes { note.letter == letter }
+    }
   }
 
-  var owners = Map<Letter, Text>()
+  var owners = Map<Int, Text>()
   for note in notes {
     letter = note.letter else continue
     if owners.get(letter) is some(owner) {
@@ -39,11 +41,11 @@ fn letter_owners(notes: [LiftedNote]) -> Map<Letter, Text> {
 }
 
 // Returns the first ordinal after `latest` that isn't some note's own letter.
-fn next_free_letter(owners: Map<Letter, Text>, latest: Size) -> Ordinal {
-  claim result > latest and not is_owned(owners, Marker { style: :letters, ordinal: result })
-  claim every skipped: Marker {
-    if skipped.style == :letters and latest < skipped.ordinal < result { is_owned(owners, skipped) }
-  }
+fn next_free_letter(owners: Map<Int, Text>, latest: Size) -> Ordinal {
+  proved require every letter, _ in owners { letter <= alphabet_size }
+
+  claim result > latest and not owners.has(result)
+  claim every skipped in latest + 1..result { owners.has(skipped) }
 
   var ordinal: Ordinal = latest + 1
   while ordinal <= alphabet_size and owners.has(ordinal) { ordinal += 1 }
@@ -68,12 +70,9 @@ spec fn have_different_letters(notes: [LiftedNote]) -> Bool {
   }
 }
 
-spec fn is_owned(owners: Map<Letter, Text>, marker: Marker) -> Bool {
-  marker.style == :letters and marker.ordinal <= alphabet_size and owners.has(marker.ordinal)
-}
-
+// This is `is_own_letter` for notes that have been lifted.
 spec fn is_taken(notes: [LiftedNote], marker: Marker) -> Bool {
-  marker.style == :letters and any note in notes { note.letter == marker.ordinal }
+  any note in notes { marker.is_letter(note.letter) }
 }
 
 // A letter that the caller gave is the marker of just that note.
@@ -81,8 +80,7 @@ spec fn keep_own_letters(notes: [Note], marked: [MarkedNote]) -> Bool {
   every other in marked {
     every note in notes {
       if note.used_letter() is some(letter) {
-        (other.marker.style == :letters and other.marker.ordinal == letter)
-          == are_twins(note.text, other.text)
+        other.marker.is_letter(letter) == are_twins(note.text, other.text)
       }
     }
   }

@@ -410,8 +410,11 @@ spec fn has_own_letter(notes: [Note], text: Str) -> Bool {
 }
 
 spec fn is_own_letter(notes: [Note], marker: Marker) -> Bool {
-  marker.style == :letters and any note in notes { note.used_letter() == marker.ordinal }
+  any note in notes { marker.is_letter(note.used_letter()) }
 }
+
+// Whether this marker is that letter of a note's own. A note that has none matches no marker.
+spec fn Marker.is_letter(self, letter: Int?) -> Bool { @style == :letters and letter == @ordinal }
 
 spec fn is_cut_from(table: Table, page: Page) -> Bool {
   page.corner == table.corner

@@ -104,9 +104,9 @@ proof fn twins_belong_together(table: Table, notes: [Note], a: Str, b: Str) {
   prove every wide: Place { suits(table, notes, a, wide) == suits(table, notes, b, wide) }
 }
 
-proof fn hazards_agree(table: Table, notes: [Note], text: Str, places: Set<Place>) {
+proof fn places_after_numbers_agree(table: Table, notes: [Note], text: Str, places: Set<Place>) {
   require are_where_it_belongs(table, notes, text, places)
-  claim has_hazard(table, places) == is_ever_after_number(table, notes, text)
+  claim table.is_any_after_number(places) == is_ever_after_number(table, notes, text)
 }
 
 proof fn shown_places_cover(
