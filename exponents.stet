@@ -34,7 +34,6 @@ fn Table.groups_with_digits(self, axis: Axis) -> Set<Span> {
   claim every span: Span {
     if @group_at(axis, span.first) is some(group) and group.span() == span {
       result.has(span) == is_number(group.heading)
-        and if has_ascii_digit(group.heading) { result.has(span) }
     }
   }
 
@@ -43,10 +42,6 @@ fn Table.groups_with_digits(self, axis: Axis) -> Set<Span> {
     invariant every span: Span {
       spans.has(span)
         == any done in @groups(axis)[..at] { done.span() == span and is_number(done.heading) }
-    }
-
-    invariant every done in @groups(axis)[..at] {
-      if has_ascii_digit(done.heading) { is_number(done.heading) }
     }
 
     if has_digit(group.heading) { spans.add(group.span()) }
@@ -72,9 +67,6 @@ fn NumberIndex.follows_number(self, place: Place) -> Bool {
 fn Row.cells_after_numbers(self) -> List<Bool> {
   claim result.size == @cells.size
   claim every column, answer in result { answer == @is_after_number(column) }
-  claim every column, answer in result {
-    if has_ascii_digit(@cells[column]) { answer }
-  }
 
   var answers = List<Bool>(), follows_number = has_digit(@heading)
   for at, cell in @cells {
@@ -91,13 +83,11 @@ fn Row.cells_after_numbers(self) -> List<Bool> {
 // Wherever the digit is, what follows it may be a unit, as in "180 km/h" or "3 million".
 fn has_digit(text: Str) -> Bool {
   claim result == is_number(text)
-  claim if has_ascii_digit(text) { result }
   claim if text.size == 0 { not result }
   claim never panics
 
   for char in text.chars {
     invariant is_number(text) == is_number(_rest)
-    invariant if has_ascii_digit(text) { has_ascii_digit(_rest) }
 
     if is_numeral(char) { return true }
   }
@@ -111,10 +101,7 @@ fn is_numeral(char: Char) -> Bool {
 
 spec fn NumberIndex.describes(self, table: Table) -> Bool {
   every place: Place {
-    if table.has_place(place) {
-      @has(place) == table.is_after_number(place)
-        and if has_ascii_digit(table.text_at(place)) { @has(place) }
-    }
+    if table.has_place(place) { @has(place) == table.is_after_number(place) }
   }
 }
 
@@ -152,10 +139,6 @@ spec fn Row.is_unseen_in(self, first: Int, last: Int) -> Bool {
   every at, cell in @cells {
     if first <= at <= last { is_unseen(cell) }
   }
-}
-
-spec fn has_ascii_digit(text: Str) -> Bool {
-  any byte in text.bytes { '0' <= byte <= '9' }
 }
 
 // There's a digit, of any script, somewhere in the text.

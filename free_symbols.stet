@@ -28,10 +28,10 @@ fn Table.has_in_text(self, part: Str) -> Bool {
 
 // Returns the first ordinal after `latest` whose symbol is free.
 fn next_free_symbol(free: Set<Int>, latest: Size) -> Ordinal {
-  proved require any index in 0..6 { free.has(index) }
+  proved require any index in 0..symbol_count { free.has(index) }
 
-  claim result > latest and free.has((result - 1) % 6)
-  claim every skipped in latest + 1..result { not free.has((skipped - 1) % 6) }
+  claim result > latest and free.has((result - 1) % symbol_count)
+  claim every skipped in latest + 1..result { not free.has((skipped - 1) % symbol_count) }
 
   for position in latest..latest + symbols.size {
     if free.has(position % symbols.size) { return position + 1 }
@@ -41,13 +41,13 @@ fn next_free_symbol(free: Set<Int>, latest: Size) -> Ordinal {
 }
 
 spec fn Table.leaves_free(self, index: Int) -> Bool {
-  0 <= index < 6 and not @mentions(symbol(index))
+  0 <= index < symbol_count and not @mentions(symbol(index))
 }
 
 spec fn Table.has_free_symbol(self) -> Bool {
-  any index in 0..6 { @leaves_free(index) }
+  any index in 0..symbol_count { @leaves_free(index) }
 }
 
 spec fn Table.allows(self, marker: Marker) -> Bool {
-  marker.style != :symbols or @leaves_free((marker.ordinal - 1) % 6)
+  marker.style != :symbols or @leaves_free((marker.ordinal - 1) % symbol_count)
 }

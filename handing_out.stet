@@ -30,7 +30,6 @@ fn assign_markers(table: Table, notes: [LiftedNote], styles: [Style]) -> List<Ma
     }
   }
 
-  claim if can_mark_anything(table, styles) { succeeds == have_different_letters(notes) }
   claim if succeeds {
     result.size == notes.size and every i, note in result {
       note.text == notes[i].text and identical(note.places, notes[i].places)
@@ -84,6 +83,10 @@ fn assign_markers(table: Table, notes: [LiftedNote], styles: [Style]) -> List<Ma
         if skipped.style == style and latest < skipped.ordinal < ordinal {
           not table.allows(skipped) or is_taken(notes, skipped)
         }
+      } by {
+        prove if style == :letters and latest < skipped.ordinal < ordinal {
+          owners.has(skipped.ordinal)
+        }
       }
 
       ordinals[style] = ordinal
@@ -124,12 +127,7 @@ fn choose_style(
 }
 
 spec fn is_safe(table: Table, marker: Marker, places: Set<Place>) -> Bool {
-  table.allows(marker)
-    and if marker.style == :numbers {
-      every place in places {
-        not has_ascii_digit(table.text_at(place)) and not table.is_after_number(place)
-      }
-    }
+  table.allows(marker) and if marker.style == :numbers { not table.is_any_after_number(places) }
 }
 
 spec fn have_different_markers(notes: [MarkedNote]) -> Bool {

@@ -59,7 +59,7 @@ spec fn Marker.spelling(self) -> [u8] {
   match @style {
     :numbers => signed_decimal(@ordinal)
     :letters => in_letters(@ordinal)
-    :symbols => symbol((@ordinal - 1) % 6).repeat((@ordinal - 1) / 6 + 1)
+    :symbols => symbol((@ordinal - 1) % symbol_count).repeat((@ordinal - 1) / symbol_count + 1)
   }
 }
 
@@ -73,6 +73,10 @@ spec fn in_letters(ordinal: Int) -> [u8] {
     in_letters((ordinal - 1) / 26) + ['a' + u8((ordinal - 1) % 26)]
   }
 }
+
+// The claims have their own list of the symbols, and their own count of it, so that a slip in
+// `symbols` can't change what's claimed.
+const symbol_count = 6
 
 spec fn symbol(index: Int) -> Str {
   match index {

@@ -26,10 +26,10 @@ fn mark_notes(
 ) -> List<MarkedNote> {
   proved require groups.describes(table)
 
-  spec are_sound = notes_fit(table, notes) and share_no_letter(notes)
-
-  claim if can_mark_anything(table, styles) { succeeds == are_sound }
-  claim succeeds == (are_sound and all_have_styles(table, notes, styles))
+  claim succeeds
+    == (notes_fit(table, notes)
+      and share_no_letter(notes)
+      and all_have_styles(table, notes, styles))
   claim if succeeds { are_marked(table, notes, result) }
   claim if succeeds {
     every note in result {

@@ -176,13 +176,17 @@ spec fn has_no_exponent(table: Table, page: Page) -> Bool {
   }
 }
 
+spec fn has_ascii_digit(text: Str) -> Bool {
+  any byte in text.bytes { '0' <= byte <= '9' }
+}
+
 // This judges a marker by how it's spelled, whatever its style and its ordinal.
 spec fn borrows_no_symbol(table: Table, page: Page) -> Bool {
   every footnote in page.footnotes { stands_out(table, footnote.marker) }
 }
 
 spec fn stands_out(table: Table, marker: Marker) -> Bool {
-  every index in 0..6 {
+  every index in 0..symbol_count {
     if table.mentions(symbol(index)) { not marker.spelling().contains(symbol(index)) }
   }
 }

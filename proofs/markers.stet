@@ -18,7 +18,7 @@ proof fn letters_differ(a: Int, b: Int) {
 }
 
 proof fn symbols_differ(a: Int, a_count: Int, b: Int, b_count: Int) {
-  require 0 <= a < 6 and 0 <= b < 6 and a_count >= 1 and b_count >= 1
+  require 0 <= a < symbol_count and 0 <= b < symbol_count and a_count >= 1 and b_count >= 1
   require symbol(a).repeat(a_count) == symbol(b).repeat(b_count)
   claim a == b and a_count == b_count
 
@@ -34,10 +34,10 @@ proof fn spellings_differ(a: Marker, b: Marker) {
       :numbers => distinct_ints_print_differently(a.ordinal, b.ordinal)
       :letters => letters_differ(a.ordinal, b.ordinal)
       :symbols => symbols_differ(
-        (a.ordinal - 1) % 6,
-        (a.ordinal - 1) / 6 + 1,
-        (b.ordinal - 1) % 6,
-        (b.ordinal - 1) / 6 + 1,
+        (a.ordinal - 1) % symbol_count,
+        (a.ordinal - 1) / symbol_count + 1,
+        (b.ordinal - 1) % symbol_count,
+        (b.ordinal - 1) / symbol_count + 1,
       )
     }
   }

@@ -211,6 +211,18 @@ proof fn shown_notes_are_safe(table: Table, notes: [Note], marked: [MarkedNote],
     and shows_notes(page, marked)
     and is_cut_from(table, page)
   claim has_no_exponent(table, page)
+
+  prove every place: Place {
+    if table.has_place(place) and has_ascii_digit(table.text_at(place)) {
+      table.is_after_number(place)
+    }
+  } by {
+    ascii_digits_are_numbers(table.text_at(place))
+  }
+}
+
+proof fn ascii_digits_are_numbers(text: Str) {
+  claim if has_ascii_digit(text) { is_number(text) }
 }
 
 proof fn shown_notes_stand_out(table: Table, notes: [Note], marked: [MarkedNote], page: Page) {
