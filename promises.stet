@@ -2,6 +2,45 @@
 
 part of tablenotes
 
+spec fn have_notes_in_right_places(table: Table, notes: [Note], pages: [Page]) -> Bool {
+  every page in pages {
+    covers_exactly(table, notes, page)  // Rule 1
+      and has_honest_headings(table, notes, page)      // Rule 1
+      and lifts_fully(table, notes, page)              // Rule 2
+      and has_honest_groups(table, notes, page)        // Rules 1 and 2
+      and marks_where_they_belong(table, notes, page)  // Rules 2 and 3
+  }
+}
+
+spec fn have_right_markers(table: Table, notes: [Note], styles: [Style], pages: [Page]) -> Bool {
+  keep_their_markers(pages)  // Rules 4 and 9
+    and (every page in pages {
+      uses_own_letters(notes, page)  // Rule 4
+        and has_no_exponent(table, page)                 // Rule 5
+        and borrows_no_symbol(table, page)               // Rule 6
+        and has_best_styles(table, notes, styles, page)  // README.md
+    })
+    and are_in_reading_order(table, notes, pages)  // Rule 7
+}
+
+spec fn have_right_contents(
+  table: Table,
+  notes: [Note],
+  page_breaks: [Int],
+  pages: [Page],
+) -> Bool {
+  (every page in pages {
+    explains_its_markers(page)  // Rule 8
+      and lists_markers_once(page)      // Rule 8
+      and leaves_out_no_marker(page)    // Rule 8
+      and invents_no_note(notes, page)  // README.md
+  })
+    and hold_the_table(table, pages)                           // Rule 10
+    and break_at(table, page_breaks, pages)                    // README.md
+    and waste_no_page(table, pages)                            // README.md
+    and every page in pages { shows_own_groups(table, page) }  // Rule 11
+}
+
 // For each cell on the page, the markers that apply to it lead to just the notes attached to it.
 spec fn covers_exactly(table: Table, notes: [Note], page: Page) -> Bool {
   every cell: Cell {
