@@ -1,6 +1,12 @@
 // What `annotate` claims, in terms of the pages that a reader sees. None of this is compiled.
+//
+// The sections follow `annotate`'s claims, as do the numbered rules of NOTES.md and "What's proved"
+// in README.md. Each of the first three opens with its claim, which names the rule that each of its
+// parts keeps, and then defines those parts in turn. The terms that they share come last.
 
 part of tablenotes
+
+// --- Where a note is marked ---
 
 spec fn have_notes_in_right_places(table: Table, notes: [Note], pages: [Page]) -> Bool {
   every page in pages {
@@ -10,35 +16,6 @@ spec fn have_notes_in_right_places(table: Table, notes: [Note], pages: [Page]) -
       and has_honest_groups(table, notes, page)        // Rules 1 and 2
       and marks_where_they_belong(table, notes, page)  // Rules 2 and 3
   }
-}
-
-spec fn have_right_markers(table: Table, notes: [Note], styles: [Style], pages: [Page]) -> Bool {
-  keep_their_markers(pages)  // Rules 4 and 9
-    and (every page in pages {
-      uses_own_letters(notes, page)  // Rule 4
-        and has_no_exponent(table, page)                 // Rule 5
-        and borrows_no_symbol(table, page)               // Rule 6
-        and has_best_styles(table, notes, styles, page)  // README.md
-    })
-    and are_in_reading_order(table, notes, pages)  // Rule 7
-}
-
-spec fn have_right_contents(
-  table: Table,
-  notes: [Note],
-  page_breaks: [Int],
-  pages: [Page],
-) -> Bool {
-  (every page in pages {
-    explains_its_markers(page)  // Rule 8
-      and lists_markers_once(page)      // Rule 8
-      and leaves_out_no_marker(page)    // Rule 8
-      and invents_no_note(notes, page)  // README.md
-  })
-    and hold_the_table(table, pages)                           // Rule 10
-    and break_at(table, page_breaks, pages)                    // README.md
-    and waste_no_page(table, pages)                            // README.md
-    and every page in pages { shows_own_groups(table, page) }  // Rule 11
 }
 
 // For each cell on the page, the markers that apply to it lead to just the notes attached to it.
@@ -57,6 +34,18 @@ spec fn covers_exactly(table: Table, notes: [Note], page: Page) -> Bool {
   }
 }
 
+// A marker on the title or a heading is true of all the cells under it, even those on other pages.
+// That title or heading isn't blank, so it's drawn, and says what the marker applies to.
+spec fn has_honest_headings(table: Table, notes: [Note], page: Page) -> Bool {
+  every footnote in page.footnotes {
+    every wide: Place {
+      if wide is not :cell(_) and page.has_marker(wide, footnote.marker) {
+        table.is_labeled(wide) and is_attached_throughout(table, notes, footnote.text, wide)
+      }
+    }
+  }
+}
+
 // A note that's on all of a titled table, or all of a group or a headed row or column, has no
 // marker inside it.
 spec fn lifts_fully(table: Table, notes: [Note], page: Page) -> Bool {
@@ -66,18 +55,6 @@ spec fn lifts_fully(table: Table, notes: [Note], page: Page) -> Bool {
         every place: Place {
           if place.is_inside(wide) { not page.has_marker(place, footnote.marker) }
         }
-      }
-    }
-  }
-}
-
-// A marker on the title or a heading is true of all the cells under it, even those on other pages.
-// That title or heading isn't blank, so it's drawn, and says what the marker applies to.
-spec fn has_honest_headings(table: Table, notes: [Note], page: Page) -> Bool {
-  every footnote in page.footnotes {
-    every wide: Place {
-      if wide is not :cell(_) and page.has_marker(wide, footnote.marker) {
-        table.is_labeled(wide) and is_attached_throughout(table, notes, footnote.text, wide)
       }
     }
   }
@@ -100,54 +77,6 @@ spec fn has_honest_groups(table: Table, notes: [Note], page: Page) -> Bool {
       }
     }
   }
-}
-
-spec fn shows_own_groups(table: Table, page: Page) -> Bool {
-  are_under_own_groups(table.column_groups, page.column_groups, 0, page.headings.size)
-    and are_under_own_groups(table.row_groups, page.row_groups, page.first_row, page.rows.size)
-}
-
-// Of a page that has `count` columns or rows from `start` on, each is under the group that the
-// caller put it in, and under no other. The page has no other groups, and lists none twice.
-spec fn are_under_own_groups(
-  groups: [Group],
-  shown: [MarkedGroup],
-  start: Int,
-  count: Int,
-) -> Bool {
-  (every group in groups {
-    every line in start..start + count {
-      if group.first <= line <= group.last {
-        any marked in shown { marked.stands_for(group) }
-      }
-    }
-  })
-    and (every marked in shown {
-      (any group in groups { marked.stands_for(group) })
-        and marked.on_page.first <= marked.on_page.last
-        and marked.on_page.first == max(marked.in_table.first - start, 0)
-        and marked.on_page.last == min(marked.in_table.last - start, count - 1)
-        and marked.is_continued == (marked.in_table.first < start)
-    })
-    and are_in_order(shown)
-}
-
-spec fn MarkedGroup.stands_for(self, group: Group) -> Bool {
-  @heading.text == group.heading and @in_table.first == group.first and @in_table.last == group.last
-}
-
-spec fn are_in_order(shown: [MarkedGroup]) -> Bool {
-  every j in 0..shown.size {
-    every i in 0..j { shown[i].on_page.last < shown[j].on_page.first }
-  }
-}
-
-// This asks the code that decides which headings are drawn, since that's what is being judged.
-spec fn leaves_out_no_marker(page: Page) -> Bool {
-  (page.has_row_headings() or every row in page.rows { row.heading.markers.is_empty() })
-    and (page.has_column_headings()
-      or every heading in page.headings { heading.markers.is_empty() })
-    and (page.has_title() or page.title.markers.is_empty())
 }
 
 // Where a note is marked doesn't depend on the page breaks.
@@ -189,20 +118,42 @@ spec fn suits(table: Table, notes: [Note], text: Str, wide: Place) -> Bool {
   table.is_labeled(wide) and is_attached_throughout(table, notes, text, wide)
 }
 
-spec fn explains_its_markers(page: Page) -> Bool {
-  every marker: Marker {
-    (any footnote in page.footnotes { footnote.marker == marker })
-      == (page.title.markers.has(marker)
-        or any_has(page.headings, marker)
-        or any_row_has(page.rows, marker)
-        or any_group_has(page.column_groups, marker)
-        or any_group_has(page.row_groups, marker))
+// --- Which marker it gets ---
+
+spec fn have_right_markers(table: Table, notes: [Note], styles: [Style], pages: [Page]) -> Bool {
+  keep_their_markers(pages)  // Rules 4 and 9
+    and (every page in pages {
+      uses_own_letters(notes, page)  // Rule 4
+        and has_no_exponent(table, page)                 // Rule 5
+        and borrows_no_symbol(table, page)               // Rule 6
+        and has_best_styles(table, notes, styles, page)  // README.md
+    })
+    and are_in_reading_order(table, notes, pages)  // Rule 7
+}
+
+// A marker always has the same text, and two markers never have texts that differ only in spacing.
+spec fn keep_their_markers(pages: [Page]) -> Bool {
+  every one in pages {
+    every other in pages {
+      every a in one.footnotes {
+        every b in other.footnotes {
+          if a.marker == b.marker { a.text == b.text } else { not are_twins(a.text, b.text) }
+        }
+      }
+    }
   }
 }
 
-// The rules about cells can't say this of a table that has none.
-spec fn invents_no_note(notes: [Note], page: Page) -> Bool {
-  every footnote in page.footnotes { is_first_used(notes, footnote.text) }
+// A note that was given a letter is explained under it, and a reader who looks that letter up never
+// finds another note. This judges a marker by how it's spelled.
+spec fn uses_own_letters(notes: [Note], page: Page) -> Bool {
+  every footnote in page.footnotes {
+    every note in notes {
+      if not note.cells.is_empty() and note.letter is some(letter) {
+        (footnote.marker.spelling() == letter.bytes) == are_twins(note.text, footnote.text)
+      }
+    }
+  }
 }
 
 // exponents.stet says what a number is. The test for 0 to 9 doesn't depend on that.
@@ -241,18 +192,6 @@ spec fn Table.mentions(self, part: Str) -> Bool {
     }
 }
 
-// A note that was given a letter is explained under it, and a reader who looks that letter up never
-// finds another note. This judges a marker by how it's spelled.
-spec fn uses_own_letters(notes: [Note], page: Page) -> Bool {
-  every footnote in page.footnotes {
-    every note in notes {
-      if not note.cells.is_empty() and note.letter is some(letter) {
-        (footnote.marker.spelling() == letter.bytes) == are_twins(note.text, footnote.text)
-      }
-    }
-  }
-}
-
 spec fn has_best_styles(table: Table, notes: [Note], styles: [Style], page: Page) -> Bool {
   every footnote in page.footnotes {
     has_own_letter(notes, footnote.text)
@@ -264,15 +203,6 @@ spec fn has_best_styles(table: Table, notes: [Note], styles: [Style], page: Page
   }
 }
 
-spec fn all_have_styles(table: Table, notes: [Note], styles: [Style]) -> Bool {
-  every note in notes {
-    note.cells.is_empty()
-      or has_own_letter(notes, note.text)
-      or best_style(styles, is_ever_after_number(table, notes, note.text), table.has_free_symbol())
-        is not none
-  }
-}
-
 spec fn best_style(styles: [Style], is_after_number: Bool, has_free_symbol: Bool) -> Style? {
   styles.first_where(style => match style {
     :numbers => not is_after_number
@@ -281,40 +211,10 @@ spec fn best_style(styles: [Style], is_after_number: Bool, has_free_symbol: Bool
   })
 }
 
-spec fn can_mark_anything(table: Table, styles: [Style]) -> Bool {
-  styles.has(:letters) or (styles.has(:symbols) and table.has_free_symbol())
-}
-
 spec fn is_ever_after_number(table: Table, notes: [Note], text: Str) -> Bool {
   opaque
   any place: Place {
     belongs_at(table, notes, text, place) and table.is_after_number(place)
-  }
-}
-
-// No marker is at a place twice, or has two footnotes.
-spec fn lists_markers_once(page: Page) -> Bool {
-  are_distinct(page.footnotes.map(footnote => footnote.marker)) and every place: Place {
-    if page.at(place) is some(marked) { are_distinct(marked.markers) }
-  }
-}
-
-spec fn are_distinct(markers: [Marker]) -> Bool {
-  every j in 0..markers.size {
-    every i in 0..j { markers[i] != markers[j] }
-  }
-}
-
-// A marker always has the same text, and two markers never have texts that differ only in spacing.
-spec fn keep_their_markers(pages: [Page]) -> Bool {
-  every one in pages {
-    every other in pages {
-      every a in one.footnotes {
-        every b in other.footnotes {
-          if a.marker == b.marker { a.text == b.text } else { not are_twins(a.text, b.text) }
-        }
-      }
-    }
   }
 }
 
@@ -372,6 +272,86 @@ spec fn Place.is_read_before(self, other: Place) -> Bool {
   }
 }
 
+// --- What a page has ---
+
+spec fn have_right_contents(
+  table: Table,
+  notes: [Note],
+  page_breaks: [Int],
+  pages: [Page],
+) -> Bool {
+  (every page in pages {
+    explains_its_markers(page)  // Rule 8
+      and lists_markers_once(page)      // Rule 8
+      and leaves_out_no_marker(page)    // Rule 8
+      and invents_no_note(notes, page)  // README.md
+  })
+    and hold_the_table(table, pages)                           // Rule 10
+    and break_at(table, page_breaks, pages)                    // README.md
+    and waste_no_page(table, pages)                            // README.md
+    and every page in pages { shows_own_groups(table, page) }  // Rule 11
+}
+
+spec fn explains_its_markers(page: Page) -> Bool {
+  every marker: Marker {
+    (any footnote in page.footnotes { footnote.marker == marker })
+      == (page.title.markers.has(marker)
+        or any_has(page.headings, marker)
+        or any_row_has(page.rows, marker)
+        or any_group_has(page.column_groups, marker)
+        or any_group_has(page.row_groups, marker))
+  }
+}
+
+spec fn any_has(all: [Marked], marker: Marker) -> Bool {
+  any marked in all { marked.markers.has(marker) }
+}
+
+spec fn any_row_has(rows: [MarkedRow], marker: Marker) -> Bool {
+  any row in rows {
+    row.heading.markers.has(marker) or any_has(row.cells, marker)
+  }
+}
+
+spec fn any_group_has(groups: [MarkedGroup], marker: Marker) -> Bool {
+  any group in groups { group.heading.markers.has(marker) }
+}
+
+// No marker is at a place twice, or has two footnotes.
+spec fn lists_markers_once(page: Page) -> Bool {
+  are_distinct(page.footnotes.map(footnote => footnote.marker)) and every place: Place {
+    if page.at(place) is some(marked) { are_distinct(marked.markers) }
+  }
+}
+
+spec fn are_distinct(markers: [Marker]) -> Bool {
+  every j in 0..markers.size {
+    every i in 0..j { markers[i] != markers[j] }
+  }
+}
+
+// This asks the code that decides which headings are drawn, since that's what is being judged.
+spec fn leaves_out_no_marker(page: Page) -> Bool {
+  (page.has_row_headings() or every row in page.rows { row.heading.markers.is_empty() })
+    and (page.has_column_headings()
+      or every heading in page.headings { heading.markers.is_empty() })
+    and (page.has_title() or page.title.markers.is_empty())
+}
+
+// The rules about cells can't say this of a table that has none.
+spec fn invents_no_note(notes: [Note], page: Page) -> Bool {
+  every footnote in page.footnotes { is_first_used(notes, footnote.text) }
+}
+
+// Whether this is the exact text of the first of its twins that's on any cell.
+spec fn is_first_used(notes: [Note], text: Str) -> Bool {
+  any at, note in notes {
+    note.text == text and not note.cells.is_empty() and every i in 0..at {
+      notes[i].cells.is_empty() or not are_twins(notes[i].text, text)
+    }
+  }
+}
+
 // Each page starts where the last one ended, and together they have all of the table's rows.
 spec fn hold_the_table(table: Table, pages: [Page]) -> Bool {
   pages.size > 0
@@ -381,6 +361,18 @@ spec fn hold_the_table(table: Table, pages: [Page]) -> Bool {
     })
     and pages[pages.size - 1].first_row + pages[pages.size - 1].rows.size == table.rows.size
     and every page in pages { is_cut_from(table, page) }
+}
+
+spec fn is_cut_from(table: Table, page: Page) -> Bool {
+  page.corner == table.corner
+    and page.headings.size == table.columns.size
+    and page.alignments == table.columns.map(column => column.align)
+    and (every row in page.rows { row.cells.size == table.columns.size })
+    and are_cut_from(table, :columns, page.column_groups, 0, table.columns.size)
+    and are_cut_from(table, :rows, page.row_groups, page.first_row, page.first_row + page.rows.size)
+    and every place: Place {
+      if page.at(place) is some(marked) { marked.text == table.text_at(place) }
+    }
 }
 
 spec fn break_at(table: Table, page_breaks: [Int], pages: [Page]) -> Bool {
@@ -396,6 +388,48 @@ spec fn waste_no_page(table: Table, pages: [Page]) -> Bool {
     every page in pages { page.rows.size > 0 }
   }
 }
+
+spec fn shows_own_groups(table: Table, page: Page) -> Bool {
+  are_under_own_groups(table.column_groups, page.column_groups, 0, page.headings.size)
+    and are_under_own_groups(table.row_groups, page.row_groups, page.first_row, page.rows.size)
+}
+
+// Of a page that has `count` columns or rows from `start` on, each is under the group that the
+// caller put it in, and under no other. The page has no other groups, and lists none twice.
+spec fn are_under_own_groups(
+  groups: [Group],
+  shown: [MarkedGroup],
+  start: Int,
+  count: Int,
+) -> Bool {
+  (every group in groups {
+    every line in start..start + count {
+      if group.first <= line <= group.last {
+        any marked in shown { marked.stands_for(group) }
+      }
+    }
+  })
+    and (every marked in shown {
+      (any group in groups { marked.stands_for(group) })
+        and marked.on_page.first <= marked.on_page.last
+        and marked.on_page.first == max(marked.in_table.first - start, 0)
+        and marked.on_page.last == min(marked.in_table.last - start, count - 1)
+        and marked.is_continued == (marked.in_table.first < start)
+    })
+    and are_in_order(shown)
+}
+
+spec fn MarkedGroup.stands_for(self, group: Group) -> Bool {
+  @heading.text == group.heading and @in_table.first == group.first and @in_table.last == group.last
+}
+
+spec fn are_in_order(shown: [MarkedGroup]) -> Bool {
+  every j in 0..shown.size {
+    every i in 0..j { shown[i].on_page.last < shown[j].on_page.first }
+  }
+}
+
+// --- What is refused, as README.md lists it ---
 
 spec fn is_well_formed(table: Table, notes: [Note], page_breaks: [Int]) -> Bool {
   table.is_even()
@@ -415,15 +449,6 @@ spec fn notes_fit(table: Table, notes: [Note]) -> Bool {
 
 spec fn Note.has_sound_letter(self) -> Bool {
   if @letter is some(letter) { letter.size == 1 and 'a' <= letter[0] <= 'z' }
-}
-
-// Counts from 1 for a. A note on no cells is left out, and its letter with it.
-spec fn Note.used_letter(self) -> Int? {
-  if not @cells.is_empty() and @letter is some(letter) and letter.size == 1 {
-    letter[0] - 'a' + 1
-  } else {
-    none
-  }
 }
 
 spec fn have_one_letter_each(notes: [Note]) -> Bool {
@@ -446,6 +471,51 @@ spec fn share_no_letter(notes: [Note]) -> Bool {
   }
 }
 
+spec fn all_have_styles(table: Table, notes: [Note], styles: [Style]) -> Bool {
+  every note in notes {
+    note.cells.is_empty()
+      or has_own_letter(notes, note.text)
+      or best_style(styles, is_ever_after_number(table, notes, note.text), table.has_free_symbol())
+        is not none
+  }
+}
+
+spec fn can_mark_anything(table: Table, styles: [Style]) -> Bool {
+  styles.has(:letters) or (styles.has(:symbols) and table.has_free_symbol())
+}
+
+// --- Terms for reading the caller's notes ---
+
+// Whether two texts have the same words, whatever whitespace is around and between them.
+spec fn are_twins(a: Str, b: Str) -> Bool { wording(a) == wording(b) }
+
+spec fn wording(text: Str) -> [Char] {
+  opaque
+  text.chars.remaining()
+    .split_where(char => char.is_space())
+    .filter(word => word.size > 0)
+    .flat_map(word => word + [' '])
+}
+
+spec fn is_attached(notes: [Note], text: Str, cell: Cell) -> Bool {
+  any note in notes { are_twins(note.text, text) and note.cells.has(cell) }
+}
+
+spec fn is_attached_throughout(table: Table, notes: [Note], text: Str, wide: Place) -> Bool {
+  every cell: Cell {
+    if table.has_cell(cell) and Place.cell(cell).is_inside(wide) { is_attached(notes, text, cell) }
+  }
+}
+
+// Counts from 1 for a. A note on no cells is left out, and its letter with it.
+spec fn Note.used_letter(self) -> Int? {
+  if not @cells.is_empty() and @letter is some(letter) and letter.size == 1 {
+    letter[0] - 'a' + 1
+  } else {
+    none
+  }
+}
+
 spec fn has_own_letter(notes: [Note], text: Str) -> Bool {
   any note in notes {
     are_twins(note.text, text) and note.used_letter() is not none
@@ -459,47 +529,7 @@ spec fn is_own_letter(notes: [Note], marker: Marker) -> Bool {
 // Whether this marker is that letter of a note's own. A note that has none matches no marker.
 spec fn Marker.is_letter(self, letter: Int?) -> Bool { @style == :letters and letter == @ordinal }
 
-spec fn is_cut_from(table: Table, page: Page) -> Bool {
-  page.corner == table.corner
-    and page.headings.size == table.columns.size
-    and page.alignments == table.columns.map(column => column.align)
-    and (every row in page.rows { row.cells.size == table.columns.size })
-    and are_cut_from(table, :columns, page.column_groups, 0, table.columns.size)
-    and are_cut_from(table, :rows, page.row_groups, page.first_row, page.first_row + page.rows.size)
-    and every place: Place {
-      if page.at(place) is some(marked) { marked.text == table.text_at(place) }
-    }
-}
-
-spec fn is_attached(notes: [Note], text: Str, cell: Cell) -> Bool {
-  any note in notes { are_twins(note.text, text) and note.cells.has(cell) }
-}
-
-// Whether this is the exact text of the first of its twins that's on any cell.
-spec fn is_first_used(notes: [Note], text: Str) -> Bool {
-  any at, note in notes {
-    note.text == text and not note.cells.is_empty() and every i in 0..at {
-      notes[i].cells.is_empty() or not are_twins(notes[i].text, text)
-    }
-  }
-}
-
-// Whether two texts have the same words, whatever whitespace is around and between them.
-spec fn are_twins(a: Str, b: Str) -> Bool { wording(a) == wording(b) }
-
-spec fn wording(text: Str) -> [Char] {
-  opaque
-  text.chars.remaining()
-    .split_where(char => char.is_space())
-    .filter(word => word.size > 0)
-    .flat_map(word => word + [' '])
-}
-
-spec fn is_attached_throughout(table: Table, notes: [Note], text: Str, wide: Place) -> Bool {
-  every cell: Cell {
-    if table.has_cell(cell) and Place.cell(cell).is_inside(wide) { is_attached(notes, text, cell) }
-  }
-}
+// --- Terms for reading a page ---
 
 spec fn Page.applies(self, marker: Marker, cell: Cell) -> Bool {
   @has_marker(:title, marker)
@@ -546,19 +576,5 @@ spec fn heading_of(groups: [MarkedGroup], span: Span) -> Marked? {
     group.heading
   } else {
     none
-  }
-}
-
-spec fn any_group_has(groups: [MarkedGroup], marker: Marker) -> Bool {
-  any group in groups { group.heading.markers.has(marker) }
-}
-
-spec fn any_has(all: [Marked], marker: Marker) -> Bool {
-  any marked in all { marked.markers.has(marker) }
-}
-
-spec fn any_row_has(rows: [MarkedRow], marker: Marker) -> Bool {
-  any row in rows {
-    row.heading.markers.has(marker) or any_has(row.cells, marker)
   }
 }
