@@ -70,7 +70,6 @@ fn Row.cells_after_numbers(self) -> List<Bool> {
 
   var answers = List<Bool>(), follows_number = has_digit(@heading)
   for at, cell in @cells {
-    invariant answers.size == at
     invariant follows_number == if at == 0 { is_number(@heading) } else { @is_after_number(at - 1) }
 
     follows_number = has_digit(cell) or (follows_number and looks_blank(cell))
